@@ -1,0 +1,47 @@
+import ./samples { SampleRules, rules_of, source_of }
+
+test "rules read back as they were written" (written: SampleRules) {
+  rules = rules_of(written)
+  expect parse(source_of(rules)) == rules
+}
+
+test "comments, blank lines, tabs, CR LF and a byte order mark are passed over" {
+  source = "\u{feff}# staff\r\n\r\nallow\thours 22-06  path /a#b role x,y #late\r\n  deny"
+  expect parse(source) == [
+    Rule {
+      line_number: 3,
+      verdict: :allow,
+      roles: ["x", "y"],
+      prefix: "/a#b",
+      hours: Window { start: 22, end: 6 },
+    },
+    Rule { line_number: 4, verdict: :deny },
+  ]
+}
+
+fn problem_with(line: Str) -> Problem? {
+  _ = parse(line) catch e { return e.problem }
+  none
+}
+
+test problem_with {
+  "permit role a"       => :bad_verdict
+  "allow user a"        => :bad_condition
+  "allow role a, b"     => :empty_role
+  "allow role a b"      => :bad_condition
+  "allow role a role b" => :repeated
+  "allow role"          => :missing_value
+  "allow role #a"       => :missing_value
+  "allow path docs"     => :bad_path
+  "allow hours 0-24"    => none
+}
+
+test "hours that are out of range or unclear are refused" {
+  hours =
+    each("9", "9-", "-9", "9-9", "24-3", "22-0", "9-25", "+9-17", "1-2-3", "1-99999999999999999999")
+  expect problem_with("allow hours {hours}") == :bad_hours
+}
+
+test "a mistake is reported with its line" {
+  expect parse("allow\n\nalow") fails InvalidLine { line_number: 3, problem: :bad_verdict }
+}
