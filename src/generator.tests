@@ -1,0 +1,42 @@
+import ./parser
+import ./policy
+import ./samples { SampleRules, rules_of }
+
+test "a small policy gets every combination, with absent fields and near misses" {
+  requests = requests_for(parser.parse("allow role café path /docs/"), 10_000, 0)
+  expect requests.size == 7 * 7 * 25
+  expect requests.has(Request {})
+  expect requests.has(Request { role: "café", path: "/docs/x", hour: 23 })
+  expect requests.has(Request { role: "caf", path: "/docs", hour: 0 })
+  expect requests.has(Request { role: "CAFé", path: "/x/docs/" })
+}
+
+test "there are as many requests as were asked for or exist, and no two are the same" (
+  written: SampleRules,
+  extra: u8,
+  seed: Int,
+) {
+  rules = rules_of(written)
+  count = Int(extra) + 1
+  requests = requests_for(rules, count, seed)
+  expect requests.size == min(i128(count), Choices.for_policy(rules).combination_count())
+  expect Set.of(requests).size == requests.size
+}
+
+test "a sample can be all but one of the combinations" {
+  expect requests_for(parser.parse("allow role ab"), 7 * 2 * 25 - 1, 0).size == 349
+}
+
+test "a seed repeats its requests, and another gives others" {
+  rules = parser.parse("allow role a path /b")
+  expect requests_for(rules, 50, 1) == requests_for(rules, 50, 1)
+  expect requests_for(rules, 50, 1) != requests_for(rules, 50, 2)
+}
+
+test "every rule of a large policy gets to decide a request" {
+  lines = List.filled_by(100, n => "allow role r{n} path /p{n}/ hours {n % 24}-{n % 24 + 1}")
+  rules = parser.parse(lines.join("\n"))
+  requests = requests_for(rules, 5_000, 0)
+  expect Set.of(requests.filter_map(request => policy.decide(rules, request).line_number)).size
+    == 100
+}
