@@ -5,3 +5,48 @@ pub type Hour = Int where 0 <= it <= 23
 
 // Any field may be absent. A condition on an absent field doesn't hold.
 pub data Request { role: Text? = none, path: Text? = none, hour: Hour? = none }
+
+// Fewer fields rank lower, and then an earlier hour does.
+pub fn Request.rank(self) -> Int {
+  role = if @role is none { 0 } else { 24 }
+  path = if @path is none { 0 } else { 24 }
+  hour = if @hour is some(number) { 24 + number } else { 0 }
+  role + path + hour
+}
+
+// What's left of `whole` after dropping some of its fields, moving its hour toward zero, or both.
+pub spec fn is_reduction(part: Request, whole: Request) -> Bool {
+  part != whole
+    and (part.role is none or part.role == whole.role)
+    and (part.path is none or part.path == whole.path)
+    and (if part.hour is some(lower) { whole.hour is some(hour) and lower <= hour })
+}
+
+// There are at most 99.
+pub fn Request.reductions(self) -> List<Request> {
+  claim every part: Request { result.has(part) == is_reduction(part, self) }
+
+  var found = Set<Request>()
+  hour_count = if @hour is some(hour) { hour + 1 } else { 0 }
+  add_subsets(Request { ..self, hour: none }, edit found)
+  for hour in 0..hour_count {
+    invariant every part: Request {
+      found.has(part)
+        == ((part == self or is_reduction(part, self))
+          and (if part.hour is some(lower) { lower < hour }))
+    }
+
+    add_subsets(Request { ..self, hour }, edit found)
+  }
+
+  _ = found.swap_remove(self)
+  found.keys()
+}
+
+// Adds the request with and without its role and its path.
+fn add_subsets(request: Request, edit found: Set<Request>) {
+  found.add(Request { ..request, role: none, path: none })
+  found.add(Request { ..request, role: none })
+  found.add(Request { ..request, path: none })
+  found.add(request)
+}
