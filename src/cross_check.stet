@@ -1,0 +1,118 @@
+// Compares the bytecode's verdicts with the rules', and finds the smallest request where they
+// differ.
+import ./bytecode { Fault }
+import ./compiler { Answer }
+import ./policy { Rule }
+import ./request { Request, is_reduction }
+
+pub type Outcome = agreed | disagreed | crashed | bad_bytecode(Fault)
+
+// Each request that was tried has one outcome.
+pub type Outcomes = Map<Request, Outcome>
+
+pub data Findings { outcomes: Outcomes, smallest: Request? }
+
+fn judge(rules: [Rule], request: Request, answer: Answer) -> Outcome {
+  claim (result is :crashed) == (answer is :crashed)
+  claim (result is :agreed | :disagreed)
+    == (answer is :code(code) and bytecode.run(code, request) is :verdict(_))
+  claim if answer is :code(code) and bytecode.run(code, request) is :verdict(verdict) {
+    (result is :agreed) == (verdict == policy.decide(rules, request).verdict)
+  }
+
+  match answer {
+    :crashed => :crashed
+    :refused => :bad_bytecode(:jumps_outside)
+    :code(code) => match bytecode.run(code, request) {
+      :fault(fault) => :bad_bytecode(fault)
+      :verdict(verdict) => if verdict == policy.decide(rules, request).verdict {
+        :agreed
+      } else {
+        :disagreed
+      }
+    }
+  }
+}
+
+// The order in which requests count as smaller. Shorter text breaks a tie.
+pub fn size_of(request: Request) -> (Int, Int, Int) {
+  (request.rank(), request.path?.size else 0, request.role?.size else 0)
+}
+
+fn disagrees(outcomes: Outcomes, request: Request) -> Bool {
+  outcomes.get(request) is some(:disagreed)
+}
+
+fn smallest_disagreement(outcomes: Outcomes, among: [Request]) -> Request? {
+  claim (result is none) == every request in among { not disagrees(outcomes, request) }
+  claim if result is some(smallest) {
+    among.has(smallest) and disagrees(outcomes, smallest) and every request in among {
+      if disagrees(outcomes, request) { smallest.rank() <= request.rank() }
+    }
+  }
+
+  among.filter(request => disagrees(outcomes, request)).min_by(request => size_of(request))
+}
+
+// A claim can't name the calls of a parameter, so they go through this.
+fn answer_to(request: Request, compile: fn(Request) -> Answer) -> Answer { compile(request) }
+
+// A request is never asked twice, so a compiler that changes its mind can't undo a finding.
+fn try_each(
+  rules: [Rule],
+  requests: [Request],
+  edit outcomes: Outcomes,
+  compile: fn(Request) -> Answer,
+) {
+  claim every request: Request {
+    outcomes.has(request) == ((old outcomes).has(request) or requests.has(request))
+  }
+
+  claim every request, outcome in old outcomes { outcomes.get(request) == outcome }
+  claim every request, outcome in outcomes {
+    (old outcomes).has(request) or any answer_to(asked, _) returned answer {
+      asked == request and outcome == judge(rules, request, answer)
+    }
+  }
+
+  for request in requests {
+    if not outcomes.has(request) {
+      outcomes[request] = judge(rules, request, answer_to(request, compile))
+    }
+  }
+}
+
+pub fn run(rules: [Rule], requests: [Request], compile: fn(Request) -> Answer) -> Findings {
+  claim every request in requests { result.outcomes.has(request) }
+
+  // Each outcome comes from what the compiler answered for that same request.
+  claim every request, outcome in result.outcomes {
+    any answer_to(asked, _) returned answer {
+      asked == request and outcome == judge(rules, request, answer)
+    }
+  }
+
+  // A disagreement is reported if, and only if, one was met.
+  claim (result.smallest is none) == every _, outcome in result.outcomes { outcome != :disagreed }
+  claim if result.smallest is some(smallest) { result.outcomes.get(smallest) == :disagreed }
+
+  // It's minimal: each of its reductions was tried, and none of them disagreed.
+  claim if result.smallest is some(smallest) {
+    every part: Request {
+      if is_reduction(part, smallest) {
+        result.outcomes.get(part) is some(outcome) and outcome != :disagreed
+      }
+    }
+  }
+
+  var outcomes = Outcomes()
+  try_each(rules, requests, edit outcomes, compile)
+  first = smallest_disagreement(outcomes, requests)
+    else return Findings { outcomes, smallest: none }
+
+  // A reduction's own reductions are among these, so one round is enough.
+  reductions = first.reductions()
+  try_each(rules, reductions, edit outcomes, compile)
+  smallest = smallest_disagreement(outcomes, reductions) else first
+  Findings { outcomes, smallest }
+}

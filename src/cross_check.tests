@@ -1,0 +1,108 @@
+import ./parser
+import ./request { Hour }
+
+const allowing: Answer = :code([:answer(:allow)])
+const denying: Answer = :code([:answer(:deny)])
+const full = Request { role: "a", path: "/b", hour: 20 }
+
+fn is_after(request: Request, bound: Int) -> Bool { request.hour is some(hour) and hour > bound }
+
+test "each answer has its outcome" {
+  rules = parser.parse("allow")
+  expect judge(rules, full, allowing) == :agreed
+  expect judge(rules, full, denying) == :disagreed
+  expect judge(rules, full, :crashed) == :crashed
+  expect judge(rules, full, :refused) == :bad_bytecode(:jumps_outside)
+  expect judge(rules, full, :code([:jump(-1)])) == :bad_bytecode(:endless)
+  expect judge([], full, :code([])) == :bad_bytecode(:runs_off_the_end)
+}
+
+test "a disagreement loses the fields that it doesn't need, and its hour comes down" {
+  findings = run([], [full], request => {
+    if request.path is not none and is_after(request, 6) { allowing } else { denying }
+  })
+
+  expect findings.smallest == Request { path: "/b", hour: 7 }
+}
+
+test "the hour comes down past hours that agree or crash" {
+  otherwise = each(denying, :crashed)
+  findings = run([], [full], request => {
+    if request == full or request == Request { hour: 3 } { allowing } else { otherwise }
+  })
+
+  expect findings.smallest == Request { hour: 3 }
+}
+
+test "a crash is never a disagreement, and later requests are still tried" {
+  findings = run(parser.parse("allow"), [full, Request {}], request => {
+    if request == full { :crashed } else { allowing }
+  })
+
+  expect findings == Findings {
+    outcomes: Map.of_pairs([(full, Outcome.crashed), (Request {}, :agreed)]),
+    smallest: none,
+  }
+}
+
+test "the shorter text wins a tie" {
+  requests = [Request { path: "/long" }, Request { path: "/a" }, Request { path: "/longer" }]
+  findings = run([], requests, request => if request.path is none { denying } else { allowing })
+  expect findings.smallest == Request { path: "/a" }
+}
+
+test "a compiler that's wrong only once is still reported" {
+  var calls = 0
+  findings = run([], [full, full], _ => {
+    calls += 1
+    if calls == 1 { allowing } else { denying }
+  })
+
+  expect findings.smallest == full
+}
+
+// Few requests, so that a made-up compiler's mistakes are often reductions of each other.
+type EarlyHour = Hour where it <= 2
+data Small { has_role: Bool, has_path: Bool, hour: EarlyHour? }
+type Mistake = wrong | crash
+
+fn Small.request(self) -> Request {
+  Request {
+    role: if @has_role { "a" } else { none },
+    path: if @has_path { "/b" } else { none },
+    hour: @hour,
+  }
+}
+
+test "whatever the compiler gets wrong, the report is real and minimal" (
+  mistakes: List<(Small, Mistake)>,
+  asked: List<Small>,
+) {
+  planted = Map.of(mistakes, ((small, mistake)) => (small.request(), mistake))
+  requests = asked.map(small => small.request())
+  findings = run([], requests, request => match planted.get(request) {
+    none => denying
+    some(:wrong) => allowing
+    some(:crash) => :crashed
+  })
+
+  for request, outcome in findings.outcomes {
+    expect (outcome == :crashed) == (planted.get(request) == :crash)
+  }
+
+  expect (findings.smallest is not none) == requests.any(request => planted.get(request) == :wrong)
+  smallest = findings.smallest else return
+  expect planted.get(smallest) == :wrong
+
+  var steps: List<Request> = [
+    Request { ..smallest, role: none },
+    Request { ..smallest, path: none },
+    Request { ..smallest, hour: none },
+  ]
+
+  if smallest.hour is some(top) {
+    for hour in 0..top { steps.push(Request { ..smallest, hour }) }
+  }
+
+  expect steps.all(step => step == smallest or planted.get(step) != :wrong)
+}
