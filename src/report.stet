@@ -63,10 +63,10 @@ fn disagreement(rules: [Rule], smallest: Request, outcomes: Outcomes) -> Text {
 
 fn totals(outcomes: Outcomes) -> Text {
   counts = [
-    "{outcomes.count((_, outcome) => outcome is :agreed)} agreed",
-    "{outcomes.count((_, outcome) => outcome is :disagreed)} disagreed",
-    "{outcomes.count((_, outcome) => outcome is :crashed)} crashed",
-    "{outcomes.count((_, outcome) => outcome is :bad_bytecode(_))} got bad bytecode",
+    "{outcomes.count((_, outcome) => outcome is :agreed).with_commas()} agreed",
+    "{outcomes.count((_, outcome) => outcome is :disagreed).with_commas()} disagreed",
+    "{outcomes.count((_, outcome) => outcome is :crashed).with_commas()} crashed",
+    "{outcomes.count((_, outcome) => outcome is :bad_bytecode(_)).with_commas()} got bad bytecode",
   ]
 
   "{outcomes.size.with_noun("request", "requests")}: {counts.join(", ")}\n"
