@@ -65,7 +65,7 @@ def applies_soon(rule, hour):
     if start < end:
         return start <= hour + 1 and hour < end
     in_force = [True] * end + [False] * (start - end) + [True] * (24 - start)
-    return in_force[hour] or in_force[hour + 1]  # DEFECT: there's no hour after 23.
+    return in_force[hour + 1] or in_force[hour]  # DEFECT: there's no hour after 23.
 
 
 def emit_rule(rule):
