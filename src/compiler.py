@@ -5,6 +5,7 @@ import os
 import signal
 import sys
 from contextlib import contextmanager
+from functools import cache
 
 import policyc
 from stet import Instruction, Request, Test, Verdict
@@ -22,6 +23,8 @@ def ending_if_hung():
         signal.alarm(0)
 
 
+# Programs for one policy mostly repeat the same instructions.
+@cache
 def to_instruction(raw) -> Instruction:
     match raw:
         case ("allow" | "deny" as verdict,):
