@@ -61,16 +61,36 @@ fn Choices.any_request(self, edit rng: random.Rng) -> Request {
   }
 }
 
-// Returns a request that matches the rule or just misses it, which in a large policy would hardly
-// ever come up by chance.
-fn Choices.request_near(self, rule: Rule, edit rng: random.Rng) -> Request {
-  var request = @any_request(edit rng)
+// Moves a request to match the rule or just miss it, which in a large policy would hardly ever come
+// up by chance. The fields that the rule doesn't mention are left alone.
+fn aim(edit request: Request, rule: Rule, edit rng: random.Rng) {
   if rule.roles is some(names) { request.role = value_near(pick(names, edit rng), edit rng) }
   if rule.prefix is some(prefix) { request.path = value_near(prefix, edit rng) }
   if rule.hours is some(window) {
     request.hour = pick(hours_around(window.start) + hours_around(window.end), edit rng)
   }
+}
 
+// Says whether two rules give opposite verdicts for some role and path, so that their order may
+// matter.
+fn are_rivals(one: Rule, other: Rule) -> Bool {
+  if one.verdict == other.verdict { return false }
+  if one.prefix is some(a) and other.prefix is some(b) {
+    if not a.starts_with(b) and not b.starts_with(a) { return false }
+  }
+
+  if one.roles is some(a) and other.roles is some(b) { a.any(role => b.has(role)) } else { true }
+}
+
+// Half of these requests take their other fields from one of the rule's rivals.
+fn Choices.request_near(self, rule: Rule, rules: [Rule], edit rng: random.Rng) -> Request {
+  var request = @any_request(edit rng)
+  if rng.chance(0.5) {
+    rivals = rules.filter(other => are_rivals(rule, other))
+    if rng.choice(rivals) is some(rival) { aim(edit request, rival, edit rng) }
+  }
+
+  aim(edit request, rule, edit rng)
   request
 }
 
@@ -98,7 +118,7 @@ pub fn requests_for(rules: [Rule], count: Count, seed: Int) -> List<Request> {
     }
 
     turn = turns.pop() else panic("the turns were just refilled")
-    requests.add(choices.request_near(rules[turn], edit rng))
+    requests.add(choices.request_near(rules[turn], rules, edit rng))
   }
 
   requests.keys()

@@ -40,3 +40,16 @@ test "every rule of a large policy gets to decide a request" {
   expect Set.of(requests.filter_map(request => policy.decide(rules, request).line_number)).size
     == 100
 }
+
+test "rules are rivals if they give opposite verdicts for some role and path" {
+  rules = parser.parse("""
+    allow role a,b path /x/
+    deny role b path /x/y
+    deny path /
+    deny role c
+    deny path /y
+    allow
+    """)
+
+  expect rules.map(other => are_rivals(rules[0], other)) == [false, true, true, false, false, false]
+}
