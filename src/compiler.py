@@ -23,6 +23,21 @@ def ending_if_hung():
         signal.alarm(0)
 
 
+def to_int(number: int) -> int:
+    if not -(2**63) <= number < 2**63:
+        raise ValueError(f"{number} is too large for an operand")
+    return int(number)
+
+
+def to_test(raw) -> Test:
+    match raw:
+        case ("role_is" | "path_starts_with" as name, str(text)):
+            return getattr(Test, name)(text)
+        case ("hour_at_least" | "hour_below" as name, int(bound)):
+            return getattr(Test, name)(to_int(bound))
+    raise ValueError(f"{raw!r} isn't a test")
+
+
 # Programs for one policy mostly repeat the same instructions.
 @cache
 def to_instruction(raw) -> Instruction:
@@ -30,9 +45,9 @@ def to_instruction(raw) -> Instruction:
         case ("allow" | "deny" as verdict,):
             return Instruction.answer(Verdict[verdict])
         case ("jump", int(offset)):
-            return Instruction.jump(offset)
-        case ("jump_if" | "jump_unless" as jump, test, operand, int(offset)):
-            return getattr(Instruction, jump)(getattr(Test, test)(operand), offset)
+            return Instruction.jump(to_int(offset))
+        case ("jump_if" | "jump_unless" as jump, *test, int(offset)):
+            return getattr(Instruction, jump)(to_test(test), to_int(offset))
     raise ValueError(f"{raw!r} isn't an instruction")
 
 
