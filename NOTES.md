@@ -12,3 +12,16 @@
 4. The interpreter refuses any program with a jump that leaves the program, and never loops forever.
 5. A request that crashes the compiler is reported as a crash, and never as a disagreement.
 6. After a crash, the run goes on with a compiler that's rebuilt from the same policy file.
+
+## Other rules
+- Roles and paths are compared byte for byte. So `path /admin` also matches /administrator, and `..` means nothing special.
+- A condition on a field that the request lacks doesn't hold, even `hours 0-24`, and even in a deny rule.
+- A role or a path in a policy can't contain whitespace or begin with `#`, and a path has to begin with `/`. Hours such as `9-9` and `22-0` are refused as unclear.
+- The hour is a request's only number. Digits in a path are text, and aren't lowered.
+- Of two requests, the smaller has fewer fields, then the earlier hour, the shorter path and the shorter role.
+- Only the smallest disagreement is printed, and the rest are counted. Every request that crashed or got bad bytecode is listed.
+- Bytecode that jumps outside, runs off its end or would loop has no verdict. It's reported as bad bytecode, and not as a disagreement or a crash.
+- It's a crash if the compiler's process dies, or if it raises an exception, returns something that isn't bytecode or takes over 60 seconds on a request.
+- The policy file is read once. Editing it during a run changes neither the direct reading nor a rebuilt compiler.
+- If the compiler raises an exception as it first loads the policy, the run ends with 2. If it dies or hangs then, the run ends with 101.
+- Shrinking tries up to 99 more requests than `--requests` allows, and the totals include them. No request is tried twice.
