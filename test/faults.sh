@@ -1,0 +1,19 @@
+#!/bin/sh
+# Runs a copy of the built program, $PROGRAM, whose compiler dies or hangs on demand.
+set -eu
+tests=$(dirname "$0")
+. "$tests/faulty_setup.sh"
+
+# However a request ends the compiler, it's one crash.
+check 'segfault()' None;  expect_one_crash 'killed by signal 11'
+check 'hang()' None;      expect_one_crash 'killed by signal 14'
+check 'throw()' None;     expect_one_crash "RuntimeError('on purpose')"
+check 'sys.exit(0)' None; expect_one_crash 'SystemExit(0)'
+check 'os._exit(0)' None; expect_one_crash 'exited with code 0'
+
+# If the compiler can't load the policy to begin with, there's no report.
+check None 'throw()'
+expect 2 "crosscheck: the compiler can't load this policy: RuntimeError: on purpose" < /dev/null
+check None 'segfault()';  expect 101 'killed by signal 11' < /dev/null
+check None 'hang()';      expect 101 'killed by signal 14' < /dev/null
+check None 'os._exit(0)'; expect 101 'exited with code 0' < /dev/null
