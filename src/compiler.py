@@ -5,7 +5,8 @@ import os
 import signal
 import sys
 from contextlib import contextmanager
-from functools import cache
+from functools import lru_cache
+from itertools import starmap
 
 import policyc
 from stet import Instruction, Request, Test, Verdict
@@ -24,23 +25,31 @@ def ending_if_hung():
 
 
 def to_int(number: int) -> int:
+    if isinstance(number, bool):
+        raise ValueError(f"{number} isn't a number")
     if not -(2**63) <= number < 2**63:
         raise ValueError(f"{number} is too large for an operand")
     return int(number)
 
 
+def to_text(text: str) -> str:
+    """Raises here if the text isn't Unicode. Stet would refuse it too, but rebuild nothing."""
+    return text.encode().decode()
+
+
 def to_test(raw) -> Test:
     match raw:
         case ("role_is" | "path_starts_with" as name, str(text)):
-            return getattr(Test, name)(text)
+            return getattr(Test, name)(to_text(text))
         case ("hour_at_least" | "hour_below" as name, int(bound)):
             return getattr(Test, name)(to_int(bound))
     raise ValueError(f"{raw!r} isn't a test")
 
 
-# Programs for one policy mostly repeat the same instructions.
-@cache
-def to_instruction(raw) -> Instruction:
+# Programs for one policy mostly repeat the same instructions. The cache is typed, or it would take
+# ("jump", 1.0) for ("jump", 1).
+@lru_cache(maxsize=None, typed=True)
+def to_instruction(*raw) -> Instruction:
     match raw:
         case ("allow" | "deny" as verdict,):
             return Instruction.answer(Verdict[verdict])
@@ -49,6 +58,12 @@ def to_instruction(raw) -> Instruction:
         case ("jump_if" | "jump_unless" as jump, *test, int(offset)):
             return getattr(Instruction, jump)(to_test(test), to_int(offset))
     raise ValueError(f"{raw!r} isn't an instruction")
+
+
+def to_program(raw) -> list[Instruction]:
+    if not (isinstance(raw, list) and all(issubclass(kind, tuple) for kind in set(map(type, raw)))):
+        raise ValueError("the result isn't a list of tuples")
+    return list(starmap(to_instruction, raw))
 
 
 class Compiler:
@@ -63,9 +78,11 @@ class Compiler:
     def compile(self, request: Request) -> list[Instruction]:
         try:
             with ending_if_hung():
-                return [to_instruction(raw) for raw in self.older.compile(request)]
+                return to_program(self.older.compile(request))
         except BaseException as error:
             # The exception may have left the compiler half changed. Ending the process makes it a
             # crash like any other, after which the compiler is rebuilt.
-            print(f"{request!a}: {error!a}", file=sys.stderr, flush=True)
-            os._exit(70)
+            try:
+                print(f"{request!a}: {error!a}", file=sys.stderr, flush=True)
+            finally:
+                os._exit(70)

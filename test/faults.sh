@@ -10,6 +10,7 @@ check 'hang()' None;      expect_one_crash 'killed by signal 14'
 check 'throw()' None;     expect_one_crash "RuntimeError('on purpose')"
 check 'sys.exit(0)' None; expect_one_crash 'SystemExit(0)'
 check 'os._exit(0)' None; expect_one_crash 'exited with code 0'
+check 'throw_unprintable()' None; expect_one_crash 'exited with code 70'
 
 # If the compiler can't load the policy to begin with, there's no report.
 check None 'throw()'

@@ -32,6 +32,14 @@ def throw():
     raise RuntimeError("on purpose")
 
 
+def throw_unprintable():
+    class Unprintable(Exception):
+        def __repr__(self):
+            throw()
+
+    raise Unprintable
+
+
 def next_load_fault():
     """Takes one line from a pipe, which is how a load differs from the one before it."""
     with open(HERE / "on_load", "rb", buffering=0) as pipe:
