@@ -8,7 +8,6 @@ from contextlib import contextmanager
 from functools import lru_cache
 from itertools import starmap
 
-import policyc
 from stet import Instruction, Request, Test, Verdict
 
 HANG_SECONDS = 60
@@ -22,6 +21,11 @@ def ending_if_hung():
         yield
     finally:
         signal.alarm(0)
+
+
+# Importing it runs its code too.
+with ending_if_hung():
+    import policyc
 
 
 def to_int(number: int) -> int:

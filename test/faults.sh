@@ -18,3 +18,9 @@ expect 2 "crosscheck: the compiler can't load this policy: RuntimeError: on purp
 check None 'segfault()';  expect 101 'killed by signal 11' < /dev/null
 check None 'hang()';      expect 101 'killed by signal 14' < /dev/null
 check None 'os._exit(0)'; expect 101 'exited with code 0' < /dev/null
+
+# Nor is there if it can't even be imported.
+echo 'throw()' > "$compiler/on_import"
+check None None; expect 2 'RuntimeError: on purpose' < /dev/null
+echo 'hang()' > "$compiler/on_import"
+check None None; expect 2 'killed by signal 14' < /dev/null

@@ -60,3 +60,6 @@ class Compiler:
             has_misbehaved = True
             return eval((HERE / "on_request").read_text())
         return self.real.compile(request)
+
+
+eval((HERE / "on_import").read_text())

@@ -8,6 +8,7 @@ rm -rf "$compiler/__pycache__"
 mv "$compiler/policyc.py" "$compiler/real_policyc.py"
 cp "$tests/faulty_compiler.py" "$compiler/policyc.py"
 mkfifo "$compiler/on_load"
+echo None > "$compiler/on_import"
 echo allow > policy
 
 # check REQUEST LOAD...
