@@ -1,7 +1,8 @@
 # Notes
 
 ## Open questions
-- **What if a smaller request has no verdict?** The spec says that every reduction of a reported disagreement makes the verdicts agree, but one may crash the compiler or get bad bytecode. Hiding the disagreement would be worse, so it's still reported, and the report says how many of its reductions had no verdict.
+- **What if a smaller request has no verdict?** The spec says that every reduction of a reported disagreement makes the verdicts agree, but one may crash the compiler, get bad bytecode or be left unchecked. Hiding the disagreement would be worse, so it's still reported, and the report says how many of its reductions had no verdict.
+- **What if the compiler can't be rebuilt?** The spec doesn't say. After three failed tries in a row it's given up on. What was found is still reported, the remaining requests are counted as unchecked, and the run ends with 1.
 - **Should the older compiler be wrong?** The spec says that it's distrusted and that it crashes, but names no fault. It's written with three deliberate defects, so that there's something to find. README.md lists them.
 - **Whose interpreter is "its own"?** It's taken to be this command's, written in Stet, so that the compiler never judges its own output.
 
@@ -10,7 +11,7 @@
 2. A reported disagreement is real, and a run that meets one always reports one.
 3. A reported disagreement is minimal: it's gone if I drop any field or move the hour toward zero.
 4. The interpreter refuses any program with a jump that leaves the program, and never loops forever.
-5. A request that crashes the compiler is reported as a crash, and never as a disagreement.
+5. A request that crashes the compiler is reported as a crash, and never as a disagreement. No request is blamed for a rebuild that fails.
 6. After a crash, the run goes on with a compiler that's rebuilt from the same policy file.
 
 ## Other rules

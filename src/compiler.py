@@ -90,3 +90,6 @@ class Compiler:
                 print(f"{request!a}: {error!a}", file=sys.stderr, flush=True)
             finally:
                 os._exit(70)
+
+    def ping(self) -> None:
+        pass

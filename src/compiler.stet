@@ -7,22 +7,43 @@ import tasks
 import ./bytecode { Instruction, jumps_stay_inside }
 import ./request { Request }
 
+const rebuild_tries = 3
+
 // Holds the parsed policy file.
 pub foreign type Compiler
 
 pub port Python {
   Compiler.load(source: Str) -> Compiler fails glue.LibraryError
+
   Compiler.compile(self, request: Request) -> List<Instruction>
     guarded claim jumps_stay_inside(result)
+
+  // It does nothing, but like any call, it first rebuilds a compiler that has crashed.
+  Compiler.ping(self)
 }
 
-// `refused` means that the code had a jump that leaves the program.
-pub type Answer = code(List<Instruction>) | refused | crashed
+// `refused` means that the code had a jump that leaves the program, and `not_asked` that there was
+// no compiler left to ask.
+pub type Answer = code(List<Instruction>) | refused | crashed | not_asked
+
+// The compiler is lost once it has crashed and couldn't be rebuilt.
+pub type Session { compiler: Compiler, is_lost: Bool = false }
 
 // After each crash, the compiler is loaded again from this same source.
-pub fn start(source: Str) -> Compiler { reopen.after_crash(() => Compiler.load(source)) }
+pub fn start(source: Str) -> Session {
+  Session { compiler: reopen.after_crash(() => Compiler.load(source)) }
+}
 
-pub fn ask(compiler: Compiler, request: Request) -> Answer {
+pub fn Session.ask(edit self, request: Request) -> Answer {
+  if @is_lost { return :not_asked }
+  answer = compile(@compiler, request)
+
+  // If the next request set off the rebuild, it would be blamed for a crash in loading.
+  if answer is :crashed { @is_lost = not rebuild(@compiler) }
+  answer
+}
+
+fn compile(compiler: Compiler, request: Request) -> Answer {
   // A crash and a broken guarded claim are both panics, which only their kind tells apart.
   code = tasks.isolated(() => compiler.compile(request)) catch tasks.StopReport(_) {
     stop = runtime.last_stop() else panic("a stopped call has details")
@@ -34,4 +55,14 @@ pub fn ask(compiler: Compiler, request: Request) -> Answer {
   }
 
   :code(code)
+}
+
+// Returns whether the compiler is running again.
+fn rebuild(compiler: Compiler) -> Bool {
+  for _ in 0..rebuild_tries {
+    tasks.isolated(() => compiler.ping()) catch tasks.StopReport(_) { continue }
+    return true
+  }
+
+  false
 }

@@ -5,8 +5,8 @@ import ./policy { Rule }
 import ./samples { Prefix, Role, SampleRules, rules_of, source_of }
 
 test "a rule becomes tests and jumps, and a program ends by denying" {
-  compiler = start("\u{feff}# staff\r\nallow\trole a,b path /x#1 hours 9-17 #days\r\n")
-  expect ask(compiler, Request { hour: 9 }) == :code([
+  var session = start("\u{feff}# staff\r\nallow\trole a,b path /x#1 hours 9-17 #days\r\n")
+  expect session.ask(Request { hour: 9 }) == :code([
     :jump_if(:role_is("a"), 2),
     :jump_if(:role_is("b"), 1),
     :jump(4),
@@ -16,7 +16,7 @@ test "a rule becomes tests and jumps, and a program ends by denying" {
     :answer(:allow),
     :answer(:deny),
   ])
-  expect ask(compiler, Request { hour: 17 }) == :code([:answer(:deny)])
+  expect session.ask(Request { hour: 17 }) == :code([:answer(:deny)])
 }
 
 test "a policy that the compiler can't parse is an error" {
@@ -28,8 +28,10 @@ test "a policy that the compiler can't parse is an error" {
 test "code that jumps out of the program is refused, and isn't taken for a crash" {
   sim.allow_panics(1)
   roles = List.filled_by(128, number => "r{number}")
-  expect ask(start("allow role {roles[..127].join(",")}"), Request {}) is :code(_)
-  expect ask(start("allow role {roles.join(",")}"), Request {}) == :refused
+  var fitting = start("allow role {roles[..127].join(",")}")
+  expect fitting.ask(Request {}) is :code(_)
+  var wrapping = start("allow role {roles.join(",")}")
+  expect wrapping.ask(Request {}) == :refused
 }
 
 test "apart from its known defects, the compiler agrees with the rules" (
@@ -41,7 +43,7 @@ test "apart from its known defects, the compiler agrees with the rules" (
   rules = rules_of(written)
     .flat_map(rule => [rule, Rule { line_number: 0, verdict: :allow, roles: ["nobody"] }])
   has_overnight = rules.any(rule => rule.hours is some(window) and window.end < window.start)
-  compiler = start(source_of(rules))
+  var session = start(source_of(rules))
 
   for hour in -1..=(if has_overnight { 22 } else { 23 }) {
     request = Request {
@@ -50,7 +52,7 @@ test "apart from its known defects, the compiler agrees with the rules" (
       hour: if hour < 0 { none } else { hour },
     }
 
-    :code(code) = ask(compiler, request) else panic("there's no code")
+    :code(code) = session.ask(request) else panic("there's no code")
     expect bytecode.run(code, request) == :verdict(policy.decide(rules, request).verdict)
   }
 }

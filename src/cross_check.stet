@@ -5,7 +5,7 @@ import ./compiler { Answer }
 import ./policy { Rule }
 import ./request { Request, is_reduction }
 
-pub type Outcome = agreed | disagreed | crashed | bad_bytecode(Fault)
+pub type Outcome = agreed | disagreed | crashed | bad_bytecode(Fault) | unchecked
 
 // Each request that was tried has one outcome.
 pub type Outcomes = Map<Request, Outcome>
@@ -14,6 +14,7 @@ pub data Findings { outcomes: Outcomes, smallest: Request? }
 
 fn judge(rules: [Rule], request: Request, answer: Answer) -> Outcome {
   claim (result is :crashed) == (answer is :crashed)
+  claim (result is :unchecked) == (answer is :not_asked)
   claim (result is :agreed | :disagreed)
     == (answer is :code(code) and bytecode.run(code, request) is :verdict(_))
   claim if answer is :code(code) and bytecode.run(code, request) is :verdict(verdict) {
@@ -22,6 +23,7 @@ fn judge(rules: [Rule], request: Request, answer: Answer) -> Outcome {
 
   match answer {
     :crashed => :crashed
+    :not_asked => :unchecked
     :refused => :bad_bytecode(:jumps_outside)
     :code(code) => match bytecode.run(code, request) {
       :fault(fault) => :bad_bytecode(fault)

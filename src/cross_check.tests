@@ -12,6 +12,7 @@ test "each answer has its outcome" {
   expect judge(rules, full, allowing) == :agreed
   expect judge(rules, full, denying) == :disagreed
   expect judge(rules, full, :crashed) == :crashed
+  expect judge(rules, full, :not_asked) == :unchecked
   expect judge(rules, full, :refused) == :bad_bytecode(:jumps_outside)
   expect judge(rules, full, :code([:jump(-1)])) == :bad_bytecode(:endless)
   expect judge([], full, :code([])) == :bad_bytecode(:runs_off_the_end)

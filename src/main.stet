@@ -29,12 +29,12 @@ fn run(options: Options) -> Bool {
     fail Failure.bad_policy("line {e.line_number}: {e.problem.message}")
   }
 
-  older = compiler.start(source) catch e {
+  var older = compiler.start(source) catch e {
     fail Failure.bad_policy("the compiler can't load this policy: {e.message}")
   }
 
   requests = generator.requests_for(rules, options.requests, options.seed)
-  findings = cross_check.run(rules, requests, request => compiler.ask(older, request))
+  findings = cross_check.run(rules, requests, request => older.ask(request))
   io.write_stdout(report.text(rules, findings)) catch e {
     fail Failure.write_failed("the report is incomplete: {e}")
   }

@@ -26,14 +26,14 @@ table opposite(verdict: Verdict) -> Verdict {
 
 fn has_verdict(outcome: Outcome) -> Bool { outcome is :agreed | :disagreed }
 
-// A line for each request that got no verdict, with the smallest first.
+// A line for each request that crashed or got bad bytecode, with the smallest first.
 fn failures(outcomes: Outcomes) -> Text {
   var text = ""
   for entry in outcomes.entry_list().sorted_by(entry => size_of(entry.key)) {
     match entry.value {
       :crashed => text.add("crash: {describe(entry.key)}\n")
       :bad_bytecode(fault) => text.add("bad bytecode: {describe(entry.key)}: {explain(fault)}\n")
-      :agreed | :disagreed => {}
+      :agreed | :disagreed | :unchecked => {}
     }
   }
 
@@ -62,12 +62,17 @@ fn disagreement(rules: [Rule], smallest: Request, outcomes: Outcomes) -> Text {
 }
 
 fn totals(outcomes: Outcomes) -> Text {
-  counts = [
+  var counts: List<Text> = [
     "{outcomes.count((_, outcome) => outcome is :agreed).with_commas()} agreed",
     "{outcomes.count((_, outcome) => outcome is :disagreed).with_commas()} disagreed",
     "{outcomes.count((_, outcome) => outcome is :crashed).with_commas()} crashed",
     "{outcomes.count((_, outcome) => outcome is :bad_bytecode(_)).with_commas()} got bad bytecode",
   ]
+
+  unchecked = outcomes.count((_, outcome) => outcome is :unchecked)
+  if unchecked > 0 {
+    counts.push("{unchecked.with_commas()} unchecked because the compiler couldn't be rebuilt")
+  }
 
   "{outcomes.size.with_noun("request", "requests")}: {counts.join(", ")}\n"
 }

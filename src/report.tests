@@ -46,3 +46,20 @@ test "crashes come smallest first, with their text quoted" {
   expect report_of("", requests, _ => :crashed)[..2]
     == [`crash: role=""`, `crash: role="a\"\u001b" path="/é" hour=0`]
 }
+
+test "a disagreement is still reported if the compiler is lost, and the rest are only counted" {
+  lines = report_of("", [Request { hour: 2 }, Request { hour: 9 }], request => match request.hour {
+    some(2) => :code([:answer(:allow)])
+    some(9) => :crashed
+    else => :not_asked
+  })
+
+  expect lines == [
+    "crash: hour=9",
+    "smallest disagreement: hour=2",
+    "  the rules say deny (no rule matches), but the bytecode says allow",
+    "  no smaller form of it disagrees, but 3 of 3 got no verdict",
+    "5 requests: 0 agreed, 1 disagreed, 1 crashed, 0 got bad bytecode, "
+      + "3 unchecked because the compiler couldn't be rebuilt",
+  ]
+}

@@ -12,6 +12,19 @@ check 'sys.exit(0)' None; expect_one_crash 'SystemExit(0)'
 check 'os._exit(0)' None; expect_one_crash 'exited with code 0'
 check 'throw_unprintable()' None; expect_one_crash 'exited with code 70'
 
+for fault in 'segfault()' 'hang()' 'throw()'; do
+  # A rebuild that fails is tried again, and no request is blamed for it.
+  check 'segfault()' None "$fault" "$fault" None
+  expect_one_crash 'killed by signal 11'
+
+  # If every rebuild fails, what was found is still reported, and the rest isn't called crashes.
+  check 'segfault()' None "$fault"
+  expect 1 'killed by signal 11' <<'END'
+crash: hour=3
+100 requests: 4 agreed, 0 disagreed, 1 crashed, 0 got bad bytecode, 95 unchecked because the compiler couldn't be rebuilt
+END
+done
+
 # If the compiler can't load the policy to begin with, there's no report.
 check None 'throw()'
 expect 2 "crosscheck: the compiler can't load this policy: RuntimeError: on purpose" < /dev/null
