@@ -3,7 +3,7 @@
 import ./bytecode { Fault }
 import ./compiler { Answer }
 import ./policy { Rule }
-import ./request { Request, is_reduction }
+import ./request { Request, is_reduction, is_smaller }
 
 pub type Outcome = agreed | disagreed | crashed | bad_bytecode(Fault) | unchecked
 
@@ -41,6 +41,11 @@ pub fn size_of(request: Request) -> (Int, Int, Int) {
   (request.rank(), request.path?.size else 0, request.role?.size else 0)
 }
 
+// The report's list of crashes is sorted by `size_of` too.
+pub proof fn size_of_puts_the_smaller_first(a: Request, b: Request) {
+  claim (size_of(a) < size_of(b)) == is_smaller(a, b)
+}
+
 fn disagrees(outcomes: Outcomes, request: Request) -> Bool {
   outcomes.get(request) is some(:disagreed)
 }
@@ -49,7 +54,7 @@ fn smallest_disagreement(outcomes: Outcomes, among: [Request]) -> Request? {
   claim (result is none) == every request in among { not disagrees(outcomes, request) }
   claim if result is some(smallest) {
     among.has(smallest) and disagrees(outcomes, smallest) and every request in among {
-      if disagrees(outcomes, request) { smallest.rank() <= request.rank() }
+      if disagrees(outcomes, request) { not is_smaller(request, smallest) }
     }
   }
 
@@ -76,6 +81,8 @@ fn try_each(
       asked == request and outcome == judge(rules, request, answer)
     }
   }
+
+  claim answer_to.calls.size == outcomes.size - (old outcomes).size
 
   for request in requests {
     if not outcomes.has(request) {
@@ -106,6 +113,16 @@ pub fn run(rules: [Rule], requests: [Request], compile: fn(Request) -> Answer) -
       }
     }
   }
+
+  // No other disagreement that was met is smaller.
+  claim if result.smallest is some(smallest) {
+    every request, outcome in result.outcomes {
+      if outcome == :disagreed { not is_smaller(request, smallest) }
+    }
+  }
+
+  // The compiler is asked once for each outcome, so no request is tried twice.
+  claim answer_to.calls.size == result.outcomes.size
 
   var outcomes = Outcomes()
   try_each(rules, requests, edit outcomes, compile)

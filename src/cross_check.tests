@@ -52,6 +52,27 @@ test "the shorter text wins a tie" {
   expect findings.smallest == Request { path: "/a" }
 }
 
+test "fewer fields come first, then the earlier hour, the shorter path and the shorter role" {
+  ascending = [
+    Request { role: "aaa" },
+    Request { role: "aaaa" },
+    Request { path: "/" },
+    Request { hour: 23 },
+    Request { role: "bb", path: "/long" },
+    Request { role: "bb", hour: 1 },
+    Request { role: "bbb", path: "/b", hour: 1 },
+    Request { role: "c", path: "/cc", hour: 1 },
+    Request { role: "cc", path: "/cc", hour: 1 },
+    Request { role: "d", path: "/", hour: 2 },
+  ]
+
+  at = each(1..10)
+  pair = [ascending[at], ascending[at - 1]]
+  requests = each(pair, [pair[1], pair[0]])
+  findings = run([], requests, request => if pair.has(request) { allowing } else { denying })
+  expect findings.smallest == ascending[at - 1]
+}
+
 test "a compiler that's wrong only once is still reported" {
   var calls = 0
   findings = run([], [full, full], _ => {

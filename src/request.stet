@@ -14,6 +14,17 @@ pub fn Request.rank(self) -> Int {
   role + path + hour
 }
 
+spec fn field_count(request: Request) -> Int {
+  [request.role is not none, request.path is not none, request.hour is not none].count(has => has)
+}
+
+// The smaller request has fewer fields, then the earlier hour, the shorter path and the shorter
+// role. In those last three, an absent field counts as 0.
+pub spec fn is_smaller(a: Request, b: Request) -> Bool {
+  (field_count(a), a.hour else 0, a.path?.size else 0, a.role?.size else 0)
+    < (field_count(b), b.hour else 0, b.path?.size else 0, b.role?.size else 0)
+}
+
 // What's left of `whole` after dropping some of its fields, moving its hour toward zero, or both.
 pub spec fn is_reduction(part: Request, whole: Request) -> Bool {
   part != whole
