@@ -12,6 +12,8 @@ pub table Problem | message: Str {
   repeated        | "a rule can have each condition only once"
   missing_value   | "a condition needs a value"
   empty_role      | "expected role names with only commas between them"
+  comment_role    | "a role can't begin with #"
+  whitespace      | "a role or a path can't contain whitespace, such as a no-break space"
   bad_path        | "a path has to begin with /"
   bad_hours       | "expected hours such as 9-17, from 0 to 23 until a different one from 1 to 24"
 }
@@ -20,14 +22,21 @@ pub data InvalidLine { line_number: Int, problem: Problem }
 
 type Condition = role | path | hours
 
+// Words are split only at ASCII spaces. Any other would be an unseen part of a role or a path, and
+// the rule would silently miss what it seems to name.
+fn has_whitespace(word: Str) -> Bool { word.char_list().any(char => char.is_space()) }
+
 fn parse_roles(value: Str) -> List<Text> {
   roles = value.split(',').map(name => "{name}")
   if roles.any(name => name.is_empty()) { fail Problem.empty_role }
+  if roles.any(name => name.starts_with("#")) { fail Problem.comment_role }
+  if roles.any(name => has_whitespace(name)) { fail Problem.whitespace }
   roles
 }
 
 fn parse_prefix(value: Str) -> Text {
   if not value.starts_with("/") { fail Problem.bad_path }
+  if has_whitespace(value) { fail Problem.whitespace }
   value
 }
 

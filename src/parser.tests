@@ -32,6 +32,10 @@ test problem_with {
   "allow role a role b" => :repeated
   "allow role"          => :missing_value
   "allow role #a"       => :missing_value
+  "allow role a,#b"     => :comment_role
+  "allow role a,b#"     => none
+  "allow role a,,b"     => :empty_role
+  "allow path #/a"      => :missing_value
   "allow path docs"     => :bad_path
   "allow hours 0-24"    => none
 }
@@ -40,6 +44,13 @@ test "hours that are out of range or unclear are refused" {
   hours =
     each("9", "9-", "-9", "9-9", "24-3", "22-0", "9-25", "+9-17", "1-2-3", "1-99999999999999999999")
   expect problem_with("allow hours {hours}") == :bad_hours
+}
+
+test "whitespace that doesn't split words is refused in a role or a path, but not in a comment" {
+  space = each("\u{b}", "\u{85}", "\u{a0}", "\u{2028}", "\u{3000}")
+  expect problem_with("deny role a,b{space}") == :whitespace
+  expect problem_with("deny path /a{space}b") == :whitespace
+  expect problem_with("deny path /a #{space}b") is none
 }
 
 test "a mistake is reported with its line" {
