@@ -22,11 +22,38 @@ pub data InvalidLine { line_number: Int, problem: Problem }
 
 type Condition = role | path | hours
 
+spec fn is_one_word(text: Str) -> Bool {
+  every char in text.char_list() { not char.is_space() }
+}
+
+spec fn are_roles(names: [Text]) -> Bool {
+  names.size > 0 and every name in names {
+    name.size > 0 and not name.starts_with("#") and is_one_word(name)
+  }
+}
+
+spec fn is_well_formed(rule: Rule) -> Bool {
+  (if rule.roles is some(names) { are_roles(names) })
+    and (if rule.prefix is some(prefix) { prefix.starts_with("/") and is_one_word(prefix) })
+}
+
+// A line has a rule unless it's blank or begins with a comment.
+spec fn has_rule(line: Str) -> Bool {
+  line.words().list().first() is some(word) and not word.starts_with("#")
+}
+
+// The numbers of the lines that have rules, among the first `count`.
+spec fn rule_lines(lines: [Str], count: Int) -> [Int] {
+  range_list(1, count + 1).filter(number => lines.get(number - 1) is some(line) and has_rule(line))
+}
+
 // Words are split only at ASCII spaces. Any other would be an unseen part of a role or a path, and
 // the rule would silently miss what it seems to name.
 fn has_whitespace(word: Str) -> Bool { word.char_list().any(char => char.is_space()) }
 
 fn parse_roles(value: Str) -> List<Text> {
+  claim if succeeds { are_roles(result) }
+
   roles = value.split(',').map(name => "{name}")
   if roles.any(name => name.is_empty()) { fail Problem.empty_role }
   if roles.any(name => name.starts_with("#")) { fail Problem.comment_role }
@@ -35,6 +62,8 @@ fn parse_roles(value: Str) -> List<Text> {
 }
 
 fn parse_prefix(value: Str) -> Text {
+  claim if succeeds { result.starts_with("/") and is_one_word(result) }
+
   if not value.starts_with("/") { fail Problem.bad_path }
   if has_whitespace(value) { fail Problem.whitespace }
   value
@@ -49,9 +78,13 @@ fn parse_window(value: Str) -> Window? {
 }
 
 fn parse_rule(line_number: Int, first_word: Str, conditions: [Str]) -> Rule {
+  claim if succeeds { is_well_formed(result) and result.line_number == line_number }
+
   verdict = Verdict.from_name(first_word) else fail Problem.bad_verdict
   var rule = Rule { line_number, verdict }, seen = Set<Condition>()
   for pair in conditions.chunks(2) {
+    invariant is_well_formed(rule) and rule.line_number == line_number
+
     condition = Condition.from_name(pair[0]) else fail Problem.bad_condition
     value = pair.get(1) else fail Problem.missing_value
     if seen.has(condition) { fail Problem.repeated }
@@ -68,8 +101,21 @@ fn parse_rule(line_number: Int, first_word: Str, conditions: [Str]) -> Rule {
 }
 
 pub fn parse(source: Str) -> List<Rule> {
+  claim if succeeds {
+    every rule in result { is_well_formed(rule) }
+  }
+
+  // No rule is left out, made up or moved, since the first one that matches decides.
+  claim if succeeds {
+    result.map(rule => rule.line_number) == range_list(1, source.lines().size + 1)
+      .filter(number => has_rule(source.lines()[number - 1]))
+  }
+
   var rules = List<Rule>()
   for index, line in source.lines() {
+    invariant every rule in rules { is_well_formed(rule) }
+    invariant rules.map(rule => rule.line_number) == rule_lines(source.lines(), index)
+
     line_number = index + 1
     words = line.words().list()
     comment_at = words.find_where(word => word.starts_with("#")) else words.size
