@@ -24,6 +24,20 @@ type Failure = bad_policy(Text) | write_failed(Text)
 // Returns whether the two verdicts agreed on every request.
 fn run(options: Options) -> Bool {
   // The file is read once, so both readings and every rebuild have the same policy.
+  claim io.read_text.calls.size <= 1
+  claim before compiler.start(source) { io.read_text returned source }
+  claim before cross_check.run(rules, _, _) {
+    any parser.parse(source) returned parsed { io.read_text returned source and parsed == rules }
+  }
+
+  // What's printed is the report on this run, and only a run with no finding at all passes.
+  claim if succeeds {
+    any cross_check.run(rules, _, _) returned findings {
+      io.printed() == report.text(rules, findings).bytes
+        and result == every _, outcome in findings.outcomes { outcome == :agreed }
+    }
+  }
+
   source = io.read_text(options.policy.path()) catch e { fail Failure.bad_policy("{e}") }
   rules = parser.parse(source) catch e {
     fail Failure.bad_policy("line {e.line_number}: {e.problem.message}")
@@ -47,6 +61,8 @@ fn report_error(exit_code: u8, message: Str) -> u8 {
 }
 
 fn main() -> u8 {
+  claim if run called { (result == 0) == run returned true }
+
   options = cli.read<Options>("crosscheck") catch e { return cli.report(e) }
   has_agreed = run(options) catch failure {
     return match failure {
