@@ -12,6 +12,9 @@ check 'sys.exit(0)' None; expect_one_crash 'SystemExit(0)'
 check 'os._exit(0)' None; expect_one_crash 'exited with code 0'
 check 'throw_unprintable()' None; expect_one_crash 'exited with code 70'
 
+# No alarm is left set between calls, where it would end a healthy compiler.
+check 'segfault()' None; expect_one_crash 'alarm at exit: 0.0'
+
 for fault in 'segfault()' 'hang()' 'throw()'; do
   # A rebuild that fails is tried again, and no request is blamed for it.
   check 'segfault()' None "$fault" "$fault" None

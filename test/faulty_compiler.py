@@ -1,4 +1,5 @@
 """The older compiler, with faults that a script chooses. See faulty_setup.sh."""
+import atexit
 import ctypes
 import os
 import signal
@@ -11,16 +12,18 @@ HERE = Path(__file__).parent
 has_misbehaved = False
 
 
+def seconds_to_alarm():
+    return signal.getitimer(signal.ITIMER_REAL)[0]
+
+
 def hang():
     """Waits in C with the interpreter locked, so that nothing written in Python can end it."""
     if (HERE / "real_time").exists():
-        seconds = 70
-    else:
-        seconds = 10
-        # If an alarm is about a minute away, skip to it. slow/hang.sh waits for it instead.
-        if 50 < signal.getitimer(signal.ITIMER_REAL)[0] <= 60:
-            signal.setitimer(signal.ITIMER_REAL, 0.05)
-    ctypes.PyDLL(None).sleep(seconds)
+        ctypes.PyDLL(None).sleep(70)
+    elif 55 < seconds_to_alarm() <= 60:
+        # Skip ahead to the alarm. slow/hang.sh waits for it instead.
+        signal.setitimer(signal.ITIMER_REAL, 0.05)
+        ctypes.PyDLL(None).sleep(10)
     return [("allow",)]  # Nothing ended it, and the script will see a request that agreed.
 
 
@@ -62,4 +65,5 @@ class Compiler:
         return self.real.compile(request)
 
 
+atexit.register(lambda: print(f"alarm at exit: {seconds_to_alarm()}", file=sys.stderr, flush=True))
 eval((HERE / "on_import").read_text())
