@@ -53,3 +53,31 @@ test "rules are rivals if they give opposite verdicts for some role and path" {
 
   expect rules.map(other => are_rivals(rules[0], other)) == [false, true, true, false, false, false]
 }
+
+fn numbered_rules(count: Size) -> Text {
+  List.filled_by(count, n => "allow role r{n}a path /p{n}/ hours 9-17\n").join("")
+}
+
+test "a sample tries both sides of each rule's hours, and near misses of its role and path" {
+  requests = requests_for(parser.parse(numbered_rules(10)), 2_000, 0)
+  for n in 0..10 {
+    role: Text = "r{n}a"
+    path: Text = "/p{n}/"
+    for hour in [8, 9, 16, 17] { expect requests.has(Request { role, path, hour }) }
+    expect requests.any(request => request.role == "{role}x" and request.path == path)
+    expect requests.any(request => request.role == role and request.path == "{path}x")
+  }
+}
+
+test "a sample finds where two opposite rules overlap, though they share no field" {
+  rules = parser.parse("deny role clerk\n{numbered_rules(100)}allow path /vault/")
+  requests = requests_for(rules, 2_000, each(0..3))
+  expect requests.any(request => request.role == "clerk" and request.path == "/vault/")
+}
+
+test "a sample that's too small for every rule is spread over the whole policy" {
+  rules = parser.parse(numbered_rules(400))
+  deciding =
+    requests_for(rules, 200, 0).filter_map(request => policy.decide(rules, request).line_number)
+  expect Set.of(deciding.map(line_number => (line_number - 1) / 100)).size == 4
+}

@@ -28,6 +28,22 @@ test "an empty policy is checked too" with scenarios {
   })
 }
 
+test "a sample has 10,000 requests unless another size is given" with scenarios {
+  with_policy("allow role ab,cd,ef,gh,ij,kl,mn,op path /a/\nallow path /b/", () => {
+    expect run_command("policy") == CommandResult {
+      stdout: "10,000 requests: 10,000 agreed, 0 disagreed, 0 crashed, 0 got bad bytecode\n",
+    }
+  })
+}
+
+test "the seed chooses the sample" with scenarios {
+  with_policy(records, () => {
+    unseeded = run_command("policy -n 100")
+    expect run_command("policy -n 100 --seed 0") == unseeded
+    expect run_command("policy -n 100 --seed 1") != unseeded
+  })
+}
+
 test "a disagreement is reported in its smallest form, and ends with 1" with scenarios {
   with_policy(records, () => {
     result = run_command("policy -n 100")
