@@ -63,3 +63,62 @@ test "a disagreement is still reported if the compiler is lost, and the rest are
       + "3 unchecked because the compiler couldn't be rebuilt",
   ]
 }
+
+type Reply = allows | denies | crashes | jumps_out | loops | is_lost
+type Replies = List<Reply> where 1 <= it.size <= 5
+
+table answer_for(reply: Reply) -> Answer {
+  :allows    => :code([:answer(:allow)])
+  :denies    => :code([:answer(:deny)])
+  :crashes   => :crashed
+  :jumps_out => :refused
+  :loops     => :code([:jump(-1)])
+  :is_lost   => :not_asked
+}
+
+// The report on an empty policy, if the compiler gives these replies at hours 0, 1 and so on, and
+// denies a request with no hour.
+fn model_report(replies: [Reply]) -> List<Text> {
+  var lines = List<Text>()
+  for hour, reply in replies {
+    if reply is :crashes { lines.push("crash: hour={hour}") }
+    if reply is :jumps_out {
+      lines.push("bad bytecode: hour={hour}: a jump leaves the program")
+    }
+
+    if reply is :loops {
+      lines.push("bad bytecode: hour={hour}: it would loop forever")
+    }
+  }
+
+  if replies.find(:allows) is some(hour) {
+    lines.push("smallest disagreement: hour={hour}")
+    lines.push("  the rules say deny (no rule matches), but the bytecode says allow")
+    undecided = replies[..hour].count(reply => reply != :denies)
+    if undecided > 0 {
+      lines.push("  no smaller form of it disagrees, but {undecided} of {hour + 1} got no verdict")
+    }
+  }
+
+  var last = "{replies.size + 1} requests: {replies.count(reply => reply is :denies) + 1} agreed, "
+  last.add("{replies.count(reply => reply is :allows)} disagreed, ")
+  last.add("{replies.count(reply => reply is :crashes)} crashed, ")
+  last.add("{replies.count(reply => reply is :jumps_out | :loops)} got bad bytecode")
+  lost = replies.count(reply => reply is :is_lost)
+  if lost > 0 {
+    last.add(", {lost} unchecked because the compiler couldn't be rebuilt")
+  }
+
+  lines.push(last)
+  lines
+}
+
+test "whatever the compiler replies, the report matches a plain model" (replies: Replies) {
+  var requests: List<Request> = [Request {}]
+  for hour in reverse 0..replies.size { requests.push(Request { hour }) }
+  lines = report_of("", requests, request => {
+    answer_for(if request.hour is some(hour) { replies[hour] } else { :denies })
+  })
+
+  expect lines == model_report(replies)
+}
