@@ -122,6 +122,8 @@ pub fn run(code: [Instruction], request: Request) -> Ending {
   var at = 0
   for steps in 0..=code.size {
     invariant at == position(code, request, steps)
+
+    // So if the loop finishes, the unlimited machine is still running too.
     invariant every earlier in 0..steps { ending_after(code, request, earlier) is none }
 
     proof settles(code, request, steps)

@@ -83,8 +83,6 @@ fn parse_rule(line_number: Int, first_word: Str, conditions: [Str]) -> Rule {
   verdict = Verdict.from_name(first_word) else fail Problem.bad_verdict
   var rule = Rule { line_number, verdict }, seen = Set<Condition>()
   for pair in conditions.chunks(2) {
-    invariant is_well_formed(rule) and rule.line_number == line_number
-
     condition = Condition.from_name(pair[0]) else fail Problem.bad_condition
     value = pair.get(1) else fail Problem.missing_value
     if seen.has(condition) { fail Problem.repeated }

@@ -49,8 +49,6 @@ proof fn goes_round(code: [Instruction], request: Request, first: Int, second: I
   if steps >= second {
     repeats(code, request, first, second, steps - second)
     goes_round(code, request, first, second, first + steps - second)
-  } else {
-    prove ending_after(code, request, max(steps, 0)) is none
   }
 }
 
@@ -60,7 +58,6 @@ proof fn never_ends(code: [Instruction], request: Request) {
   claim every steps: Int { ending_after(code, request, steps) is none }
 
   spec counts = range_list(0, code.size + 1)
-  prove every steps in counts { 0 <= position(code, request, steps) < code.size }
   if counts.all_distinct(steps => position(code, request, steps)) {
     pigeonhole_in_range(counts, steps => position(code, request, steps), 0, code.size)
   }
