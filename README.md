@@ -19,7 +19,7 @@ Build it with `stet build`, which needs Python 3.11 or later and a C compiler. K
 
 Requests are made from the policy's own roles and paths, near misses of them, every hour, and absent fields. If there are at most 10,000 combinations, all are tried. Otherwise it takes a sample of that size, which can miss a fault. `--requests N` changes the number, and `--seed N` the sample. A policy of 1,000 rules takes about 5 seconds.
 
-The cause of each crash goes to standard error. The exit code is 0 if every request agreed, 1 if any didn't, 2 for a bad policy or command line, and 3 if the report couldn't be written.
+The cause of each crash goes to standard error. If the compiler can't be rebuilt, the report has what was found until then, and counts the other requests as unchecked. The exit code is 0 if every request agreed, 1 if any didn't, 2 for a bad policy or command line, and 3 if the report couldn't be written.
 
 ## Policies
     allow role admin
@@ -41,12 +41,15 @@ It's legacy/policyc.py, and src/bytecode.stet defines its bytecode. It has three
 - In a rule with 128 roles or more, jumps wrap around, and may leave the program or loop.
 
 ## What's proved
-- In the direct reading, the first matching rule decides, and an unmatched request is denied.
-- The interpreter refuses exactly the programs with a jump that leaves the program. It always ends, and never panics.
-- Each request's outcome comes from the compiler's answer for that request. It's a disagreement exactly when the interpreter gives a verdict that isn't the rules', so a crash is never one.
-- The search picks a disagreement whenever it met one. Every way of dropping that request's fields and lowering its hour was tried, and none of them disagreed. They agreed, unless they crashed or got bad bytecode.
+- **The rules.** In the direct reading, the first matching rule decides, and an unmatched request is denied.
+- **The policy file.** It's read once, and the direct reading and the compiler start from that same text. A policy that's accepted has one rule for each line that isn't blank or a comment, in order. No role or path in it is empty, has whitespace or begins with `#`, and each path begins with `/`. That a rule means what its line says, and that a sound policy is accepted, are only tested.
+- **The interpreter.** It refuses exactly the programs with a jump that leaves the program. Any other program ends just as it would with no limit on its steps: with the same verdict, or by running off its end. It's called endless exactly when it would never end. The interpreter itself always ends, and never panics. What the instructions mean is defined by `is_met`, `position` and `ending_after` in src/bytecode.stet.
+- **The comparison.** Each generated request gets one outcome, which comes from the answer for that request, and none is asked twice. It's a disagreement exactly when the interpreter gives a verdict that isn't the rules', so a crash is never one. Getting that answer from Python is only tested.
+- **The search.** It picks a disagreement whenever it met one, and none that it met is smaller, by the order in NOTES.md. Every way of dropping that request's fields and lowering its hour has an outcome too, and none is a disagreement. They agreed, unless they crashed, got bad bytecode or came after the compiler was lost.
+- **The exit code.** A check ends with 0 exactly when every request agreed and the report was written. What the report says is only tested.
 
 ## What's only tested or checked
-- The jumps in the compiler's bytecode are also checked on every call, as it comes back from Python.
-- Tests cover parsing, what each instruction does, that only a real loop is called endless, generating requests, the printed report and the exit codes.
-- Noticing a crash and rebuilding the compiler are tested with the built program. Ending a compiler that hangs, and one that returns malformed instructions, were only tried by hand.
+- The jumps in the compiler's bytecode are also checked on every call, as it comes back from Python. So is the form of each instruction.
+- Tests cover parsing, which requests are generated, the report's words and totals, and the other exit codes.
+- Nothing in Python is proved, and nor are noticing a crash and rebuilding. Scripts in test/ try those on a copy of the built program, with a compiler that raises, exits, segfaults, hangs or returns something that isn't bytecode. They also make it fail as it's imported, as it first loads the policy and as it's rebuilt.
+- Those scripts see that a hung compiler has an alarm a minute away, and skip ahead to it. slow/hang.sh waits the whole minute, so it's run by hand. A compiler that canceled or caught that alarm (SIGALRM) could hang the run.
