@@ -5,8 +5,6 @@ import os
 import signal
 import sys
 from contextlib import contextmanager
-from functools import lru_cache
-from itertools import starmap
 
 from stet import Instruction, Request, Test, Verdict
 
@@ -50,10 +48,7 @@ def to_test(raw) -> Test:
     raise ValueError(f"{raw!r} isn't a test")
 
 
-# Programs for one policy mostly repeat the same instructions. The cache is typed, or it would take
-# ("jump", 1.0) for ("jump", 1).
-@lru_cache(maxsize=None, typed=True)
-def to_instruction(*raw) -> Instruction:
+def to_instruction(raw) -> Instruction:
     match raw:
         case ("allow" | "deny" as verdict,):
             return Instruction.answer(Verdict[verdict])
@@ -64,15 +59,39 @@ def to_instruction(*raw) -> Instruction:
     raise ValueError(f"{raw!r} isn't an instruction")
 
 
-def to_program(raw) -> list[Instruction]:
-    if not (isinstance(raw, list) and all(issubclass(kind, tuple) for kind in set(map(type, raw)))):
-        raise ValueError("the result isn't a list of tuples")
-    return list(starmap(to_instruction, raw))
+class Converter:
+    """Converts programs, and remembers the tuples that programs for one policy keep repeating.
+
+    A tuple is known by its id, since ("jump", 1.0) equals ("jump", 1) but isn't an instruction.
+    """
+
+    def __init__(self, room: int):
+        self.room = room
+        self.by_id: dict[int, Instruction] = {}
+        self.kept: list[tuple] = []  # While a tuple is kept, nothing else can get its id.
+
+    def add(self, raw) -> Instruction:
+        if not isinstance(raw, tuple):
+            raise ValueError("the result isn't a list of tuples")
+        if len(self.kept) >= self.room:
+            self.by_id.clear()
+            self.kept.clear()
+        self.by_id[id(raw)] = instruction = to_instruction(raw)
+        self.kept.append(raw)
+        return instruction
+
+    def to_program(self, code) -> list[Instruction]:
+        if not isinstance(code, list):
+            raise ValueError("the result isn't a list of tuples")
+        known = self.by_id.get
+        return [known(id(raw)) or self.add(raw) for raw in code]
 
 
 class Compiler:
     def __init__(self, source: str):
         self.older = policyc.Compiler(source)
+        # A policy has fewer instructions than characters, apart from the last deny.
+        self.converter = Converter(room=len(source) + 1)
 
     @staticmethod
     def load(source: str) -> Compiler:
@@ -82,7 +101,7 @@ class Compiler:
     def compile(self, request: Request) -> list[Instruction]:
         try:
             with ending_if_hung():
-                return to_program(self.older.compile(request))
+                return self.converter.to_program(self.older.compile(request))
         except BaseException as error:
             # The exception may have left the compiler half changed. Ending the process makes it a
             # crash like any other, after which the compiler is rebuilt.

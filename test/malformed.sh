@@ -34,6 +34,9 @@ malformed '[("jump_if", "role_is", "\ud800", 0), ("allow",)]' 'UnicodeEncodeErro
 malformed '[("jump", 0), ("jump", 0.0), ("allow",)]' "isn't an instruction"
 malformed '[("jump", 0), ("jump", False), ("allow",)]' "isn't a number"
 
+# It's still caught after more new tuples than are remembered.
+malformed '[("jump", n) for n in [*range(100), 0.0]]' "isn't an instruction"
+
 # The largest offset is still bytecode, so it's no crash.
 check '[("jump", 2**63 - 1), ("allow",)]' None
 [ "$code" = 1 ] || fail "expected exit code 1, but got $code"
