@@ -55,6 +55,15 @@ test "a disagreement is reported in its smallest form, and ends with 1" with sce
   })
 }
 
+test "a sample finds a mistake that shows only in the narrower of two rules' hours" with scenarios {
+  others = List.filled_by(30, n => "allow role r{n}a path /p{n}/\n").join("")
+  pair = "allow role auditor path /records/ hours 12-13\ndeny path /records/medical/ hours 4-21\n"
+  with_policy(pair + others, () => {
+    expect run_command("policy -n 2000").stdout.lines()[0]
+      == `smallest disagreement: role="auditor" path="/records/medical/" hour=12`
+  })
+}
+
 test "a bad policy or command line ends with 2" with scenarios {
   with_policy("allow\nallow path docs", () => {
     expect run_command("policy") == refusal("line 2: a path has to begin with /")
