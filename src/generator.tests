@@ -1,6 +1,6 @@
 import ./parser
 import ./policy
-import ./samples { SampleRules, rules_of }
+import ./samples { Prefix, Role, SampleRule, SampleRules, rules_of }
 
 test "a small policy gets every combination, with absent fields and near misses" {
   requests = requests_for(parser.parse("allow role café path /docs/"), 10_000, 0)
@@ -80,4 +80,42 @@ test "a sample that's too small for every rule is spread over the whole policy" 
   deciding =
     requests_for(rules, 200, 0).filter_map(request => policy.decide(rules, request).line_number)
   expect Set.of(deciding.map(line_number => (line_number - 1) / 100)).size == 4
+}
+
+fn is_told_apart(one: [Rule], other: [Rule], request: Request) -> Bool {
+  policy.decide(one, request).verdict != policy.decide(other, request).verdict
+}
+
+// One of each kind of request that the sample rules can tell from the others.
+fn every_kind_of_request() -> List<Request> {
+  var roles: List<Text?> = [none], paths: List<Text?> = [none]
+  for role in Role.all { roles.push(role.text) }
+  for prefix in Prefix.all { paths.push(prefix.text) }
+
+  var requests = List<Request>()
+  for role in roles {
+    for path in paths {
+      requests.push(Request { role, path })
+      for hour in 0..24 { requests.push(Request { role, path, hour }) }
+    }
+  }
+
+  requests
+}
+
+test "if swapping two neighbors changes any verdict, a sample has a request that shows it" (
+  earlier: SampleRule?,
+  first: SampleRule,
+  second: SampleRule,
+  seed: Int,
+) {
+  // This rule changes no verdict, but its many roles make a lucky guess unlikely.
+  crowd = parser.parse("deny path /crowd role {List.filled_by(200, n => "r{n}a").join(",")}")
+  start = if earlier is some(rule) { rules_of([rule]) } else { [] }
+  rules = start + rules_of([first, second]) + crowd
+  swapped = start + rules_of([second, first]) + crowd
+
+  if every_kind_of_request().any(request => is_told_apart(rules, swapped, request)) {
+    expect requests_for(rules, 1_200, seed).any(request => is_told_apart(rules, swapped, request))
+  }
 }
