@@ -98,14 +98,72 @@ fn value_near(text: Str, edit rng: random.Rng) -> Text? {
   if rng.chance(0.75) { "{text}" } else { pick(lookalikes(text), edit rng) }
 }
 
+// The values that meet the conditions of two rivals. A field that neither mentions is left out, and
+// the path is the shortest that will do, so that as few other rules as possible get in the way.
+fn Choices.matching_both(one: Rule, other: Rule) -> Choices {
+  var roles = Set<Text?>(), hours = List<Hour?>()
+  if (one.roles else other.roles) is some(names) {
+    for name in names {
+      if other.roles?.has(name) else true { roles.add(name) }
+    }
+  } else {
+    roles.add(none)
+  }
+
+  if one.hours is none and other.hours is none {
+    hours.push(none)
+  } else {
+    for hour in 0..24 {
+      if [one.hours, other.hours].all(window => window?.has(hour) else true) { hours.push(hour) }
+    }
+  }
+
+  is_longer = (one.prefix?.size else 0) > (other.prefix?.size else 0)
+  path = if is_longer { one.prefix } else { other.prefix }
+
+  Choices { roles: roles.keys(), paths: [path], hours }
+}
+
+// Where two opposite rules both match, for up to `limit` pairs. The closest pairs come first.
+fn overlaps(rules: [Rule], limit: Int, edit rng: random.Rng) -> List<Choices> {
+  var found = List<Choices>(), starts = List.filled_by(rules.size, at => at)
+  rng.shuffle(edit starts)
+  for distance in 1..rules.size {
+    for at in starts {
+      if found.size >= limit { return found }
+      if rules.get(at + distance) is some(later) and are_rivals(rules[at], later) {
+        overlap = Choices.matching_both(rules[at], later)
+        if overlap.combination_count() > 0 { found.push(overlap) }
+      }
+    }
+  }
+
+  found
+}
+
+// At most `count` requests whose verdict may depend on the order of two rules. Each pair of rules
+// gets an equal share.
+fn contested_requests(rules: [Rule], count: Int, edit rng: random.Rng) -> List<Request> {
+  var requests = List<Request>()
+  contested = overlaps(rules, count, edit rng)
+  for overlap in contested {
+    requests.append(rng.sample(overlap.every_request(), count / contested.size))
+  }
+
+  requests
+}
+
 // Returns every combination of the fields' values if there are at most `count`, and otherwise that
 // many different ones.
 pub fn requests_for(rules: [Rule], count: Count, seed: Int) -> List<Request> {
   choices = Choices.for_policy(rules)
   if choices.combination_count() <= count { return choices.every_request() }
 
+  var rng = random.new(seed)
+  var requests = Set.of(contested_requests(rules, count / 4, edit rng))
+
   // The rules take turns. The requests near them can run out, so others are mixed in.
-  var rng = random.new(seed), requests = Set<Request>(), turns = List<Int>()
+  var turns = List<Int>()
   while requests.size < count {
     if rules.is_empty() or rng.chance(0.25) {
       requests.add(choices.any_request(edit rng))

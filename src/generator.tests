@@ -119,3 +119,20 @@ test "if swapping two neighbors changes any verdict, a sample has a request that
     expect requests_for(rules, 1_200, seed).any(request => is_told_apart(rules, swapped, request))
   }
 }
+
+test "each pair of opposite rules that overlap gets a request, even if the two are far apart" {
+  allows = List.filled_by(100, n => "allow role a{n},b{n} path /p{n}/ hours 12-13\n")
+  denies = List.filled_by(100, n => "deny role b{n},c{n} path /p{n}/q hours 4-21\n")
+  requests = requests_for(parser.parse((allows + denies).join("")), 400, each(0..3))
+  for n in 0..100 {
+    expect requests.has(Request { role: "b{n}", path: "/p{n}/q", hour: 12 })
+  }
+}
+
+test "if too many pairs overlap, the closest are tried" {
+  pairs = List.filled_by(100, n => "allow role r{n}\ndeny path /p{n}/\n")
+  requests = requests_for(parser.parse(pairs.join("")), 800, each(0..3))
+  for n in 0..100 {
+    expect requests.has(Request { role: "r{n}", path: "/p{n}/" })
+  }
+}

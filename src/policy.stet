@@ -18,7 +18,7 @@ pub data Rule {
 // The line number is that of the deciding rule, or none if no rule matched.
 pub data Decision { verdict: Verdict, line_number: Int? }
 
-fn Window.has(self, hour: Hour) -> Bool {
+pub fn Window.has(self, hour: Hour) -> Bool {
   // On a clock face, going forward from the start reaches the hour before it reaches the end.
   claim result == ((hour - @start).floor_mod(24) <= (@end - 1 - @start).floor_mod(24))
 
