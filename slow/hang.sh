@@ -1,5 +1,5 @@
 #!/bin/sh
-# Waits the full 60 seconds for a compiler that hangs. test/faults.sh skips that wait.
+# Waits the full 60 seconds for a compiler that hangs. test/faults.sh shortens that wait.
 # Run it from the project's top, after `stet build`.
 set -eu
 tests=$PWD/test
@@ -8,10 +8,9 @@ scratch=$(mktemp -d)
 trap 'rm -rf "$scratch"' EXIT
 cd "$scratch"
 . "$tests/faulty_setup.sh"
-touch "$compiler/real_time"
 
 started=$(date +%s)
-check 'hang()' None
+check 'hang(70)' None
 expect_one_crash 'killed by signal 14'
 [ $(($(date +%s) - started)) -ge 60 ] || fail "it was ended early"
 echo passed

@@ -3,6 +3,7 @@
 set -eu
 tests=$(dirname "$0")
 . "$tests/faulty_setup.sh"
+shorten_hang_limit
 
 # However a request ends the compiler, it's one crash.
 check 'segfault()' None;  expect_one_crash 'killed by signal 11'
@@ -12,8 +13,8 @@ check 'sys.exit(0)' None; expect_one_crash 'SystemExit(0)'
 check 'os._exit(0)' None; expect_one_crash 'exited with code 0'
 check 'throw_unprintable()' None; expect_one_crash 'exited with code 70'
 
-# No alarm is left set between calls, where it would end a healthy compiler.
-check 'segfault()' None; expect_one_crash 'alarm at exit: 0.0'
+# No time limit is left running between calls, where it would end a healthy compiler.
+check 'segfault()' 'atexit.register(linger)'; expect_one_crash 'it ended by itself'
 
 for fault in 'segfault()' 'hang()' 'throw()'; do
   # A rebuild that fails is tried again, and no request is blamed for it.

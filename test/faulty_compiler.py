@@ -4,6 +4,7 @@ import ctypes
 import os
 import signal
 import sys
+import time
 from pathlib import Path
 
 import real_policyc
@@ -12,19 +13,18 @@ HERE = Path(__file__).parent
 has_misbehaved = False
 
 
-def seconds_to_alarm():
-    return signal.getitimer(signal.ITIMER_REAL)[0]
-
-
-def hang():
+def hang(seconds=10):
     """Waits in C with the interpreter locked, so that nothing written in Python can end it."""
-    if (HERE / "real_time").exists():
-        ctypes.PyDLL(None).sleep(70)
-    elif 55 < seconds_to_alarm() <= 60:
-        # Skip ahead to the alarm. slow/hang.sh waits for it instead.
-        signal.setitimer(signal.ITIMER_REAL, 0.05)
-        ctypes.PyDLL(None).sleep(10)
+    until = time.monotonic() + seconds
+    while time.monotonic() < until:
+        ctypes.PyDLL(None).sleep(1)
     return [("allow",)]  # Nothing ended it, and the script will see a request that agreed.
+
+
+def linger():
+    """Outlasts the limit on a call, after the last one has returned."""
+    time.sleep(3)
+    print("it ended by itself", file=sys.stderr, flush=True)
 
 
 def segfault():
@@ -65,5 +65,4 @@ class Compiler:
         return self.real.compile(request)
 
 
-atexit.register(lambda: print(f"alarm at exit: {seconds_to_alarm()}", file=sys.stderr, flush=True))
 eval((HERE / "on_import").read_text())

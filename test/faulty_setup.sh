@@ -11,6 +11,15 @@ mkfifo "$compiler/on_load"
 echo None > "$compiler/on_import"
 echo allow > policy
 
+# Gives the copy's compiler 2 seconds for each call, in place of a minute. slow/hang.sh waits for
+# the real limit.
+shorten_hang_limit() {
+  glue=$compiler/../glue/src
+  grep -qx 'HANG_SECONDS = 60' "$glue/compiler.py"
+  sed -i 's/^HANG_SECONDS = 60$/HANG_SECONDS = 2/' "$glue/compiler.py"
+  rm -rf "$glue/__pycache__"
+}
+
 # check REQUEST LOAD...
 # Checks the file `policy`, and saves what's printed in the files out and err. The arguments are
 # Python expressions: what the compiler does for the request hour=3, and then what it does as it's
