@@ -10,6 +10,7 @@ from pathlib import Path
 import real_policyc
 
 HERE = Path(__file__).parent
+SIGNALS = signal.valid_signals() - {signal.SIGKILL, signal.SIGSTOP}
 has_misbehaved = False
 
 
@@ -19,6 +20,20 @@ def hang(seconds=10):
     while time.monotonic() < until:
         ctypes.PyDLL(None).sleep(1)
     return [("allow",)]  # Nothing ended it, and the script will see a request that agreed.
+
+
+def handle_signals(handler):
+    for number in SIGNALS:
+        signal.signal(number, handler)
+
+
+def block_signals():
+    signal.pthread_sigmask(signal.SIG_BLOCK, SIGNALS)
+
+
+def cancel_timers():
+    for timer in signal.ITIMER_REAL, signal.ITIMER_VIRTUAL, signal.ITIMER_PROF:
+        signal.setitimer(timer, 0)
 
 
 def linger():
