@@ -52,4 +52,4 @@ It's legacy/policyc.py, and src/bytecode.stet defines its bytecode. It has three
 - The jumps in the compiler's bytecode are also checked on every call, as it comes back from Python. So is the form of each instruction.
 - Tests cover parsing, which requests are generated, the report's words and totals, and the other exit codes.
 - Nothing in Python is proved, and nor are noticing a crash and rebuilding. Scripts in test/ try those on a copy of the built program, with a compiler that raises, exits, segfaults, hangs or returns something that isn't bytecode. They also make it fail as it's imported, as it first loads the policy and as it's rebuilt.
-- Those scripts cut the limit on a hang to 2 seconds. slow/hang.sh waits the whole minute, so it's run by hand. A compiler that canceled or caught the alarm (SIGALRM) could hang the run.
+- Those scripts cut the limit on a hang to 2 seconds. slow/hang.sh waits the whole minute, so it's run by hand. A hang is ended by Python's `faulthandler` watchdog, so a compiler that canceled that could hang the run.

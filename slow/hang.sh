@@ -11,6 +11,6 @@ cd "$scratch"
 
 started=$(date +%s)
 check 'hang(70)' None
-expect_one_crash 'killed by signal 14'
+expect_one_crash 'Timeout (0:01:00)!'
 [ $(($(date +%s) - started)) -ge 60 ] || fail "it was ended early"
 echo passed

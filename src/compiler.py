@@ -1,24 +1,29 @@
 """The Python side of compiler.stet, which connects it to the older compiler."""
 from __future__ import annotations
 
+import faulthandler
 import os
-import signal
 import sys
 from contextlib import contextmanager
 
 from stet import Instruction, Request, Test, Verdict
 
 HANG_SECONDS = 60
+STDERR = 2  # The compiler may have replaced or closed sys.stderr.
 
 
 @contextmanager
 def ending_if_hung():
-    """Stet can't interrupt a call, so an alarm turns a hang into a crash."""
-    signal.alarm(HANG_SECONDS)
+    """Stet can't interrupt a call, so a watchdog turns a hang into a crash, and logs where it was.
+
+    The watchdog is a thread in C. It needs neither the interpreter's lock nor a signal, which the
+    compiler or our caller could have taken over.
+    """
+    faulthandler.dump_traceback_later(HANG_SECONDS, exit=True, file=STDERR)
     try:
         yield
     finally:
-        signal.alarm(0)
+        faulthandler.cancel_dump_traceback_later()
 
 
 # Importing it runs its code too.

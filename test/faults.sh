@@ -7,7 +7,7 @@ shorten_hang_limit
 
 # However a request ends the compiler, it's one crash.
 check 'segfault()' None;  expect_one_crash 'killed by signal 11'
-check 'hang()' None;      expect_one_crash 'killed by signal 14'
+check 'hang()' None;      expect_one_crash 'Timeout (0:00:02)!'
 check 'throw()' None;     expect_one_crash "RuntimeError('on purpose')"
 check 'sys.exit(0)' None; expect_one_crash 'SystemExit(0)'
 check 'os._exit(0)' None; expect_one_crash 'exited with code 0'
@@ -33,11 +33,11 @@ done
 check None 'throw()'
 expect 2 "crosscheck: the compiler can't load this policy: RuntimeError: on purpose" < /dev/null
 check None 'segfault()';  expect 101 'killed by signal 11' < /dev/null
-check None 'hang()';      expect 101 'killed by signal 14' < /dev/null
+check None 'hang()';      expect 101 'Timeout (0:00:02)!' < /dev/null
 check None 'os._exit(0)'; expect 101 'exited with code 0' < /dev/null
 
 # Nor is there if it can't even be imported.
 echo 'throw()' > "$compiler/on_import"
 check None None; expect 2 'RuntimeError: on purpose' < /dev/null
 echo 'hang()' > "$compiler/on_import"
-check None None; expect 2 'killed by signal 14' < /dev/null
+check None None; expect 2 'Timeout (0:00:02)!' < /dev/null
