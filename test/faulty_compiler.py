@@ -42,6 +42,15 @@ def linger():
     print("it ended by itself", file=sys.stderr, flush=True)
 
 
+def work():
+    """Is busy for a moment, which is no fault, and gives the right answer."""
+    global has_misbehaved
+    has_misbehaved = False
+    print("busy", file=sys.stderr, flush=True)
+    time.sleep(0.5)
+    return [("allow",)]
+
+
 def segfault():
     signal.raise_signal(signal.SIGSEGV)
 

@@ -20,6 +20,9 @@ shorten_hang_limit() {
   rm -rf "$glue/__pycache__"
 }
 
+# A script may define this again, to start the program in another way.
+launch() { "$@"; }
+
 # check REQUEST LOAD...
 # Checks the file `policy`, and saves what's printed in the files out and err. The arguments are
 # Python expressions: what the compiler does for the request hour=3, and then what it does as it's
@@ -34,7 +37,7 @@ check() {
   for _ in $(seq 200); do printf '%s\n' "$load" >&3; done
 
   code=0
-  "$faulty" policy > out 2> err 3>&- || code=$?
+  launch "$faulty" policy > out 2> err 3>&- || code=$?
   exec 3>&-
 }
 
