@@ -13,5 +13,15 @@ expect_no_crash() {
 END
 }
 
-stop=SIGTSTP  # Ctrl-Z
-check 'work()' None; expect_no_crash
+# Ctrl-Z, and a job in the background that reads from the terminal or writes to it.
+for stop in SIGTSTP SIGTTIN SIGTTOU; do
+  check 'work()' None; expect_no_crash
+done
+
+# Nor does it matter what the compiler is busy with: its first load, a rebuild or its import.
+stop=SIGTSTP
+check 'segfault()' 'work()' None; expect_one_crash 'it was resumed'
+check 'segfault()' None 'work()' 'throw()'; expect_one_crash 'it was resumed'  # A retry would fail.
+
+echo 'work()' > "$compiler/on_import"
+check 'segfault()' None; expect_one_crash 'it was resumed'
