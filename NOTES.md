@@ -22,7 +22,7 @@
 - Of two requests, the smaller has fewer fields, then the earlier hour, the shorter path and the shorter role. Lengths are in bytes, and in those last three an absent field counts as 0.
 - Only the smallest disagreement is printed, and the rest are counted. Every request that crashed or got bad bytecode is listed.
 - Bytecode that jumps outside, runs off its end or would loop has no verdict. It's reported as bad bytecode, and not as a disagreement or a crash.
-- It's a crash if the compiler's process dies, or if it raises an exception, returns something that isn't bytecode or takes over 60 seconds on a request.
+- It's a crash if the compiler's process dies, or if it raises an exception, returns something that isn't bytecode or takes over 60 seconds on a request. Suspending a run with Ctrl-Z doesn't count toward that, but freezing the compiler's process, as SIGSTOP does, counts.
 - The policy file is read once. Editing it during a run changes neither the direct reading nor a rebuilt compiler.
 - If the compiler raises an exception as it first loads the policy, the run ends with 2. If it dies or hangs then, the run ends with 101. If it fails in any of those ways before that, as it's imported, the run ends with 2.
 - Shrinking tries up to 99 more requests than `--requests` allows, and the totals include them. No request is tried twice.

@@ -3,6 +3,7 @@ from __future__ import annotations
 
 import faulthandler
 import os
+import signal
 import sys
 from contextlib import contextmanager
 
@@ -25,6 +26,11 @@ def ending_if_hung():
     finally:
         faulthandler.cancel_dump_traceback_later()
 
+
+# The watchdog would count the time that this process spent suspended, as by Ctrl-Z. So only the
+# command is suspended, and this process finishes its call and waits for the next.
+for stop in signal.SIGTSTP, signal.SIGTTIN, signal.SIGTTOU:
+    signal.signal(stop, signal.SIG_IGN)
 
 # Importing it runs its code too.
 with ending_if_hung():
