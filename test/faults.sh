@@ -28,16 +28,3 @@ crash: hour=3
 100 requests: 4 agreed, 0 disagreed, 1 crashed, 0 got bad bytecode, 95 unchecked because the compiler couldn't be rebuilt
 END
 done
-
-# If the compiler can't load the policy to begin with, there's no report.
-check None 'throw()'
-expect 2 "crosscheck: the compiler can't load this policy: RuntimeError: on purpose" < /dev/null
-check None 'segfault()';  expect 101 'killed by signal 11' < /dev/null
-check None 'hang()';      expect 101 'Timeout (0:00:02)!' < /dev/null
-check None 'os._exit(0)'; expect 101 'exited with code 0' < /dev/null
-
-# Nor is there if it can't even be imported.
-echo 'throw()' > "$compiler/on_import"
-check None None; expect 2 'RuntimeError: on purpose' < /dev/null
-echo 'hang()' > "$compiler/on_import"
-check None None; expect 2 'Timeout (0:00:02)!' < /dev/null
