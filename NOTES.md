@@ -24,5 +24,5 @@
 - Bytecode that jumps outside, runs off its end or would loop has no verdict. It's reported as bad bytecode, and not as a disagreement or a crash.
 - It's a crash if the compiler's process dies, or if it raises an exception, returns something that isn't bytecode or takes over 60 seconds on a request. Suspending a run with Ctrl-Z doesn't count toward that, but freezing the compiler's process, as SIGSTOP does, counts.
 - The policy file is read once. Editing it during a run changes neither the direct reading nor a rebuilt compiler.
-- If the compiler raises an exception as it first loads the policy, the run ends with 2. If it dies or hangs then, the run ends with 101. If it fails in any of those ways before that, as it's imported, the run ends with 2.
+- The first load of the policy gets three tries, as a rebuild does. A failed try is logged, and isn't a finding. If all three fail, or the compiler can't be imported to begin with, the run ends with 2.
 - Shrinking tries up to 99 more requests than `--requests` allows, and the totals include them. No request is tried twice.

@@ -19,7 +19,7 @@ Build it with `stet build`, which needs Python 3.11 or later and a C compiler. K
 
 Requests are made from the policy's own roles and paths, near misses of them, every hour, and absent fields. If there are at most 10,000 combinations, all are tried. Otherwise it takes a sample of that size, which can miss a fault. Up to a quarter of it goes to requests that match both an `allow` and a `deny` rule, shared among such pairs of rules, the closest first. `--requests N` changes the number, and `--seed N` the sample. A policy of 1,000 rules takes 5 to 12 seconds.
 
-The cause of each crash goes to standard error. If the compiler can't be rebuilt, the report has what was found until then, and counts the other requests as unchecked. The exit code is 0 if every request agreed, 1 if any didn't, 2 for a bad policy or command line, and 3 if the report couldn't be written.
+The cause of each crash goes to standard error. If the compiler can't be rebuilt, the report has what was found until then, and counts the other requests as unchecked. The exit code is 0 if every request agreed, 1 if any didn't, 2 for a bad policy or command line or a compiler that won't start, and 3 if the report couldn't be written.
 
 ## Policies
     allow role admin

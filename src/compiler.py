@@ -100,17 +100,28 @@ class Converter:
 
 class Compiler:
     def __init__(self, source: str):
-        self.older = policyc.Compiler(source)
+        self.source = source
+        self.older = None
         # A policy has fewer instructions than characters, apart from the last deny.
         self.converter = Converter(room=len(source) + 1)
 
     @staticmethod
-    def load(source: str) -> Compiler:
-        with ending_if_hung():
-            return Compiler(source)
+    def for_policy(source: str) -> Compiler:
+        return Compiler(source)
+
+    def load(self) -> None:
+        try:
+            with ending_if_hung():
+                self.older = policyc.Compiler(self.source)
+        except Exception as error:
+            print(f"loading the policy: {error!a}", file=sys.stderr, flush=True)
+            raise
 
     def compile(self, request: Request) -> list[Instruction]:
         try:
+            # A process that ended between two calls is replaced without Stet seeing a crash.
+            if self.older is None:
+                self.load()
             with ending_if_hung():
                 return self.converter.to_program(self.older.compile(request))
         except BaseException as error:
@@ -120,6 +131,3 @@ class Compiler:
                 print(f"{request!a}: {error!a}", file=sys.stderr, flush=True)
             finally:
                 os._exit(70)
-
-    def ping(self) -> None:
-        pass

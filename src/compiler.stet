@@ -7,19 +7,20 @@ import tasks
 import ./bytecode { Instruction, jumps_stay_inside }
 import ./request { Request }
 
-const rebuild_tries = 3
+const load_tries = 3
 
 // Holds the parsed policy file.
 pub foreign type Compiler
 
 pub port Python {
-  Compiler.load(source: Str) -> Compiler fails glue.LibraryError
+  // This only keeps the source. It's called by main's own task, where a crash can't be caught.
+  Compiler.for_policy(source: Str) -> Compiler
+
+  // Has the older compiler parse that source, in a new process if the last one crashed.
+  Compiler.load(self) fails glue.LibraryError
 
   Compiler.compile(self, request: Request) -> List<Instruction>
     guarded claim jumps_stay_inside(result)
-
-  // It does nothing, but like any call, it first rebuilds a compiler that has crashed.
-  Compiler.ping(self)
 }
 
 // `refused` means that the code had a jump that leaves the program, and `not_asked` that there was
@@ -31,7 +32,9 @@ pub type Session { compiler: Compiler, is_lost: Bool = false }
 
 // After each crash, the compiler is loaded again from this same source.
 pub fn start(source: Str) -> Session {
-  Session { compiler: reopen.after_crash(() => Compiler.load(source)) }
+  compiler = reopen.after_crash(() => Compiler.for_policy(source))
+  load(compiler)
+  Session { compiler }
 }
 
 pub fn Session.ask(edit self, request: Request) -> Answer {
@@ -39,7 +42,10 @@ pub fn Session.ask(edit self, request: Request) -> Answer {
   answer = compile(@compiler, request)
 
   // If the next request set off the rebuild, it would be blamed for a crash in loading.
-  if answer is :crashed { @is_lost = not rebuild(@compiler) }
+  if answer is :crashed {
+    load(@compiler) catch _ { @is_lost = true }
+  }
+
   answer
 }
 
@@ -57,12 +63,18 @@ fn compile(compiler: Compiler, request: Request) -> Answer {
   :code(code)
 }
 
-// Returns whether the compiler is running again.
-fn rebuild(compiler: Compiler) -> Bool {
-  for _ in 0..rebuild_tries {
-    tasks.isolated(() => compiler.ping()) catch tasks.StopReport(_) { continue }
-    return true
+// If every try fails, this fails as the last one did.
+fn load(compiler: Compiler) {
+  for _ in 1..load_tries {
+    load_once(compiler) catch _ { continue }
+    return
   }
 
-  false
+  load_once(compiler)
+}
+
+fn load_once(compiler: Compiler) {
+  tasks.isolated(() => compiler.load()) catch tasks.StopReport(_) {
+    fail glue.LibraryError { message: "it crashed" }
+  }
 }

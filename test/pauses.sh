@@ -19,9 +19,14 @@ for stop in SIGTSTP SIGTTIN SIGTTOU; do
 done
 
 # Nor does it matter what the compiler is busy with: its first load, a rebuild or its import.
+# The loads that throw leave no try to spare, which would hide a crash.
 stop=SIGTSTP
-check 'segfault()' 'work()' None; expect_one_crash 'it was resumed'
-check 'segfault()' None 'work()' 'throw()'; expect_one_crash 'it was resumed'  # A retry would fail.
+check 'segfault()' 'work()' 'throw()' 'throw()' None; expect_one_crash 'it was resumed'
+check 'segfault()' None 'work()' 'throw()'; expect_one_crash 'it was resumed'
+
+# A compiler that dies between two calls is rebuilt, and no request is blamed.
+check 'threading.Timer(1, os._exit, [5]).start() or work()' None; expect_no_crash
+grep -qF 'exited with code 5' err || fail "it didn't die"
 
 echo 'work()' > "$compiler/on_import"
 check 'segfault()' None; expect_one_crash 'it was resumed'
