@@ -73,6 +73,13 @@ test "a bad policy or command line ends with 2" with scenarios {
   })
 }
 
+test "a policy whose lines end in CR alone doesn't pass as one long comment" with scenarios {
+  with_policy(records.replace("\n", "\r"), () => {
+    expect run_command("policy")
+      == refusal("line 1: a line has to end with LF or CR LF, and not CR alone")
+  })
+}
+
 test "a report that can't be written ends with 3" with scenarios {
   with_policy("", () => {
     process = start_command("policy")
