@@ -1,4 +1,4 @@
-import ./samples { SampleRules, rules_of, source_of }
+import ./samples { SampleRule, SampleRules, rules_of, source_of }
 
 test "rules read back as they were written" (written: SampleRules) {
   rules = rules_of(written)
@@ -55,4 +55,32 @@ test "whitespace that doesn't split words is refused in a role or a path, but no
 
 test "a mistake is reported with its line" {
   expect parse("allow\n\nalow") fails InvalidLine { line_number: 3, problem: :bad_verdict }
+}
+
+table LineEnd | text: Str {
+  lf          | "\n"
+  cr_lf       | "\r\n"
+  cr_cr_lf    | "\r\r\n"
+  cr          | "\r"
+}
+
+data Line { rule: SampleRule?, has_comment: Bool, end: LineEnd }
+type Lines = List<Line> where it.size <= 6
+
+test "however its lines end, a policy gives all the rules that an editor shows, or is refused" (
+  lines: Lines,
+) {
+  var source = ""
+  for line in lines {
+    if line.rule is some(rule) { source.add(source_of(rules_of([rule])).trim()) }
+    if line.has_comment { source.add(" # a comment") }
+    source.add(line.end.text)
+  }
+
+  rules = parse(source) catch _ {
+    expect lines.any(line => line.end is :cr)
+    return
+  }
+
+  expect source_of(rules) == source_of(rules_of(lines.filter_map(line => line.rule)))
 }
