@@ -18,6 +18,7 @@
 - Roles and paths are compared byte for byte. So `path /admin` also matches /administrator, and `..` means nothing special.
 - A condition on a field that the request lacks doesn't hold, even `hours 0-24`, and even in a deny rule.
 - A role or a path in a policy can't contain whitespace of any kind, such as a no-break space, or begin with `#`, and a path has to begin with `/`. Hours such as `9-9` and `22-0` are refused as unclear.
+- A line ends with LF or CR LF. A policy that has a CR in the middle of a line is refused, even if it's in a comment.
 - The hour is a request's only number. Digits in a path are text, and aren't lowered.
 - Of two requests, the smaller has fewer fields, then the earlier hour, the shorter path and the shorter role. Lengths are in bytes, and in those last three an absent field counts as 0.
 - Only the smallest disagreement is printed, and the rest are counted. Every request that crashed or got bad bytecode is listed.

@@ -7,6 +7,7 @@ import ./policy { EndHour, Rule, Window }
 import ./request { Hour, Verdict }
 
 pub table Problem | message: Str {
+  lone_cr         | "a line has to end with LF or CR LF, and not CR alone"
   bad_verdict     | "a rule has to begin with allow or deny"
   bad_condition   | "expected role, path or hours"
   repeated        | "a rule can have each condition only once"
@@ -115,6 +116,10 @@ pub fn parse(source: Str) -> List<Rule> {
     invariant rules.map(rule => rule.line_number) == rule_lines(source.lines(), index)
 
     line_number = index + 1
+
+    // An editor starts a new line at a CR, so a comment could swallow what looks like a rule.
+    if line.trim().has('\r') { fail InvalidLine { line_number, problem: :lone_cr } }
+
     words = line.words().list()
     comment_at = words.find_where(word => word.starts_with("#")) else words.size
     if comment_at == 0 { continue }
