@@ -47,6 +47,13 @@ test "crashes come smallest first, with their text quoted" {
     == [`crash: role=""`, `crash: role="a\"\u001b" path="/é" hour=0`]
 }
 
+test "no character in a role or a path can control the terminal or reorder the line" {
+  text: Text = each("\u{7f}", "\u{9b}2J", "\u{202e}", "\u{2066}")
+  request = each(Request { role: text }, Request { path: text })
+  lines = report_of("", [request], _ => :crashed)
+  expect not lines[0].char_list().any(char => char.is_unsafe_to_print())
+}
+
 test "a disagreement is still reported if the compiler is lost, and the rest are only counted" {
   lines = report_of("", [Request { hour: 2 }, Request { hour: 9 }], request => match request.hour {
     some(2) => :code([:answer(:allow)])
