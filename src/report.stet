@@ -1,14 +1,18 @@
 // Words a run's findings. What matters most comes last, where it stays on the screen.
 import json
+import system
 import ./bytecode { Fault }
 import ./cross_check { Findings, Outcome, Outcomes, size_of }
 import ./policy { Rule }
 import ./request { Request, Verdict }
 
+// JSON alone would let through some control characters, and the marks that reorder text.
+fn quote(text: Str) -> Text { "{system.unquoted_line(json.quote(text))}" }
+
 fn describe(request: Request) -> Text {
   var fields = List<Text>()
-  if request.role is some(role) { fields.push("role={json.quote(role)}") }
-  if request.path is some(path) { fields.push("path={json.quote(path)}") }
+  if request.role is some(role) { fields.push("role={quote(role)}") }
+  if request.path is some(path) { fields.push("path={quote(path)}") }
   if request.hour is some(hour) { fields.push("hour={hour}") }
   if fields.is_empty() { "(no fields)" } else { fields.join(" ") }
 }

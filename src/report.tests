@@ -54,6 +54,8 @@ test "no character in a role or a path can control the terminal or reorder the l
   expect not lines[0].char_list().any(char => char.is_unsafe_to_print())
 }
 
+expect describe(Request { role: "\u{9b}", path: `/\x9b` }) == `role="\xc2\x9b" path="/\\x9b"`
+
 test "a disagreement is still reported if the compiler is lost, and the rest are only counted" {
   lines = report_of("", [Request { hour: 2 }, Request { hour: 9 }], request => match request.hour {
     some(2) => :code([:answer(:allow)])
