@@ -30,6 +30,11 @@ fn run(options: Options) -> Bool {
     any parser.parse(source) returned parsed { io.read_text returned source and parsed == rules }
   }
 
+  // Every request that's generated for those rules is checked.
+  claim before cross_check.run(rules, requests, _) {
+    generator.requests_for(rules, _, _) returned requests
+  }
+
   // What's printed is the report on this run, and only a run with no finding at all passes.
   claim if succeeds {
     any cross_check.run(rules, _, _) returned findings {
@@ -61,6 +66,7 @@ fn report_error(exit_code: u8, message: Str) -> u8 {
 }
 
 fn main() -> u8 {
+  claim after cli.read(_, _, _, _, _) returned _ { run called }
   claim if run called { (result == 0) == run returned true }
 
   options = cli.read<Options>("crosscheck") catch e { return cli.report(e) }
