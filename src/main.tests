@@ -80,6 +80,30 @@ test "a policy whose lines end in CR alone doesn't pass as one long comment" wit
   })
 }
 
+const break_in_comment =
+  "a comment can't contain a form feed, a vertical tab, U+0085, U+2028 or U+2029"
+
+test "a policy with another kind of line ending doesn't pass as one long comment" with scenarios {
+  ending = each("\u{2028}", "\u{2029}", "\u{85}", "\u{b}", "\u{c}")
+  with_policy(records.replace("\n", ending), () => {
+    expect run_command("policy") == refusal("line 1: {break_in_comment}")
+  })
+}
+
+test "a comment after a rule can't hide the next rule" with scenarios {
+  with_policy("allow role admin\nallow path /public/ # for now\u{c}deny path /payroll/\n", () => {
+    expect run_command("policy") == refusal("line 2: {break_in_comment}")
+  })
+}
+
+test "a form feed between rules, and an accent in a comment, are accepted" with scenarios {
+  with_policy("# The café is open to all.\n\u{c}\nallow\n", () => {
+    expect run_command("policy --requests 100") == CommandResult {
+      stdout: "100 requests: 100 agreed, 0 disagreed, 0 crashed, 0 got bad bytecode\n",
+    }
+  })
+}
+
 test "a report that can't be written ends with 3" with scenarios {
   with_policy("", () => {
     process = start_command("policy")
