@@ -43,6 +43,22 @@ spec fn has_rule(line: Str) -> Bool {
   line.words().list().first() is some(word) and not word.starts_with("#")
 }
 
+// Unicode requires a new line after each of these, and after LF and CR.
+spec fn has_line_break(text: [u8]) -> Bool {
+  text.contains("\u{b}")
+    or text.contains("\u{c}")
+    or text.contains("\u{85}")
+    or text.contains("\u{2028}")
+    or text.contains("\u{2029}")
+}
+
+// An editor could show a new line after a word that begins with #.
+spec fn could_hide_rule(line: [u8]) -> Bool {
+  any at in 0..line.size {
+    line[at] == '#' and (at == 0 or line[at - 1].is_space()) and has_line_break(line[at..])
+  }
+}
+
 // The numbers of the lines that have rules, among the first `count`.
 spec fn rule_lines(lines: [Str], count: Int) -> [Int] {
   range_list(1, count + 1).filter(number => lines.get(number - 1) is some(line) and has_rule(line))
@@ -108,6 +124,11 @@ pub fn parse(source: Str) -> List<Rule> {
   claim if succeeds {
     result.map(rule => rule.line_number) == range_list(1, source.lines().size + 1)
       .filter(number => has_rule(source.lines()[number - 1]))
+  }
+
+  // Nor is a rule lost behind a line break in a comment.
+  claim if succeeds {
+    every line in source.lines() { not could_hide_rule(line) }
   }
 
   var rules = List<Rule>()

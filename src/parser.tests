@@ -57,11 +57,17 @@ test "a mistake is reported with its line" {
   expect parse("allow\n\nalow") fails InvalidLine { line_number: 3, problem: :bad_verdict }
 }
 
-table LineEnd | text: Str {
-  lf          | "\n"
-  cr_lf       | "\r\n"
-  cr_cr_lf    | "\r\r\n"
-  cr          | "\r"
+// Every character after which Unicode requires a new line is here.
+table LineEnd         | text: Str {
+  lf                  | "\n"
+  cr_lf               | "\r\n"
+  cr_cr_lf            | "\r\r\n"
+  cr                  | "\r"
+  vertical_tab        | "\u{b}"
+  form_feed           | "\u{c}"
+  next_line           | "\u{85}"
+  line_separator      | "\u{2028}"
+  paragraph_separator | "\u{2029}"
 }
 
 data Line { rule: SampleRule?, has_comment: Bool, end: LineEnd }
@@ -78,7 +84,7 @@ test "however its lines end, a policy gives all the rules that an editor shows, 
   }
 
   rules = parse(source) catch _ {
-    expect lines.any(line => line.end is :cr)
+    expect lines.any(line => line.end is not :lf | :cr_lf | :cr_cr_lf)
     return
   }
 
