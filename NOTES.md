@@ -5,7 +5,7 @@
 - **What if the compiler can't be rebuilt?** The spec doesn't say. After three failed tries in a row it's given up on. What was found is still reported, the remaining requests are counted as unchecked, and the run ends with 1.
 - **Is a sample enough?** A policy with more combinations than `--requests` gets a sample, so it can end with 0 though it's miscompiled, and "smallest" means the smallest that was met. The report doesn't say that it was a sample. It could say so, or the run could try every combination, however long that takes.
 - **Should a run give up on a compiler that keeps hanging?** It doesn't. Each hang takes a minute, and the report comes only at the end, so 400 hangs would hold it back for over six hours.
-- **Should other unseen characters be refused?** A zero-width space is accepted in a role or a path, so a rule can miss the role that it seems to name. A comment also runs on past a Unicode line separator. The compiler reads both in the same way, so nothing is reported.
+- **Should other unseen characters be refused?** A zero-width space is accepted in a role or a path, so a rule can miss the role that it seems to name. The compiler reads it in the same way, so nothing is reported.
 - **Should the older compiler be wrong?** The spec says that it's distrusted and that it crashes, but names no fault. It's written with three deliberate defects, so that there's something to find. README.md lists them.
 - **Whose interpreter is "its own"?** It's taken to be this command's, written in Stet, so that the compiler never judges its own output.
 
@@ -16,12 +16,14 @@
 4. The interpreter refuses any program with a jump that leaves the program, and never loops forever.
 5. A request that crashes the compiler is reported as a crash, and never as a disagreement. No request is blamed for a rebuild that fails.
 6. After a crash, the run goes on with a compiler that's rebuilt from the same policy file.
+7. No rule is lost behind a line break in a comment.
 
 ## Other rules
 - Roles and paths are compared byte for byte. So `path /admin` also matches /administrator, and `..` means nothing special.
 - A condition on a field that the request lacks doesn't hold, even `hours 0-24`, and even in a deny rule.
 - A role or a path in a policy can't contain whitespace of any kind, such as a no-break space, or begin with `#`, and a path has to begin with `/`. Hours such as `9-9` and `22-0` are refused as unclear.
 - A line ends with LF or CR LF. A policy that has a CR in the middle of a line is refused, even if it's in a comment.
+- A policy is refused if a comment has a form feed, a vertical tab, U+0085, U+2028 or U+2029 anywhere in it. None of those counts in a line's number. Outside a comment, a form feed is a space.
 - The hour is a request's only number. Digits in a path are text, and aren't lowered.
 - Of two requests, the smaller has fewer fields, then the earlier hour, the shorter path and the shorter role. Lengths are in bytes, and in those last three an absent field counts as 0.
 - Only the smallest disagreement is printed, and the rest are counted. Every request that crashed or got bad bytecode is listed.

@@ -44,7 +44,7 @@ It's legacy/policyc.py, and src/bytecode.stet defines its bytecode. It has three
 
 ## What's proved
 - **The rules.** In the direct reading, the first matching rule decides, and an unmatched request is denied.
-- **The policy file.** It's read once, and the direct reading and the compiler start from that same text. A policy that's accepted has one rule for each line that isn't blank or a comment, in order. No role or path in it is empty, has whitespace or begins with `#`, and each path begins with `/`. That a rule means what its line says, and that a sound policy is accepted, are only tested.
+- **The policy file.** It's read once, and the direct reading and the compiler start from that same text. A policy that's accepted has one rule for each line that isn't blank or a comment, in order, and no comment in it has a form feed, a vertical tab, U+0085, U+2028 or U+2029, which could hide a rule. No role or path in it is empty, has whitespace or begins with `#`, and each path begins with `/`. That a rule means what its line says, that a CR in the middle of a line is refused, and that a sound policy is accepted, are only tested.
 - **The interpreter.** It refuses exactly the programs with a jump that leaves the program. Any other program ends just as it would with no limit on its steps: with the same verdict, or by running off its end. It's called endless exactly when it would never end. The interpreter itself always ends, and never panics. What the instructions mean is defined by `is_met`, `position` and `ending_after` in src/bytecode.stet.
 - **The comparison.** Each generated request gets one outcome, which comes from the answer for that request, and none is asked twice. It's a disagreement exactly when the interpreter gives a verdict that isn't the rules', so a crash is never one. Getting that answer from Python is only tested.
 - **The search.** It picks a disagreement whenever it met one, and none that it met is smaller, by the order in NOTES.md. Every way of dropping that request's fields and lowering its hour has an outcome too, and none is a disagreement. They agreed, unless they crashed, got bad bytecode or came after the compiler was lost.

@@ -8,6 +8,7 @@ import ./request { Hour, Verdict }
 
 pub table Problem | message: Str {
   lone_cr         | "a line has to end with LF or CR LF, and not CR alone"
+  comment_break   | "a comment can't contain a form feed, a vertical tab, U+0085, U+2028 or U+2029"
   bad_verdict     | "a rule has to begin with allow or deny"
   bad_condition   | "expected role, path or hours"
   repeated        | "a rule can have each condition only once"
@@ -20,6 +21,9 @@ pub table Problem | message: Str {
 }
 
 pub data InvalidLine { line_number: Int, problem: Problem }
+
+// An editor or a terminal may show any of these as a new line.
+const line_breaks: List<Text> = ["\u{b}", "\u{c}", "\u{85}", "\u{2028}", "\u{2029}"]
 
 type Condition = role | path | hours
 
@@ -115,6 +119,18 @@ fn parse_rule(line_number: Int, first_word: Str, conditions: [Str]) -> Rule {
   rule
 }
 
+// Splits a line before the first word that begins with #.
+fn split_off_comment(line: Str) -> (Str, Str) {
+  claim has_rule(line) == not result.0.words().list().is_empty()
+  claim if could_hide_rule(line) { has_line_break(result.1) }
+
+  for at, byte in line.bytes {
+    if byte == '#' and (at == 0 or line[at - 1].is_space()) { return (line[..at], line[at..]) }
+  }
+
+  (line, "")
+}
+
 pub fn parse(source: Str) -> List<Rule> {
   claim if succeeds {
     every rule in result { is_well_formed(rule) }
@@ -141,11 +157,15 @@ pub fn parse(source: Str) -> List<Rule> {
     // An editor starts a new line at a CR, so a comment could swallow what looks like a rule.
     if line.trim().has('\r') { fail InvalidLine { line_number, problem: :lone_cr } }
 
-    words = line.words().list()
-    comment_at = words.find_where(word => word.starts_with("#")) else words.size
-    if comment_at == 0 { continue }
+    (rule_text, comment) = split_off_comment(line)
+    if line_breaks.any(line_break => comment.contains(line_break)) {
+      fail InvalidLine { line_number, problem: :comment_break }
+    }
 
-    rule = parse_rule(line_number, words[0], words[1..comment_at]) catch problem {
+    words = rule_text.words().list()
+    if words.is_empty() { continue }
+
+    rule = parse_rule(line_number, words[0], words[1..]) catch problem {
       fail InvalidLine { line_number, problem }
     }
 

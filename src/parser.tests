@@ -46,11 +46,27 @@ test "hours that are out of range or unclear are refused" {
   expect problem_with("allow hours {hours}") == :bad_hours
 }
 
-test "whitespace that doesn't split words is refused in a role or a path, but not in a comment" {
+test "whitespace that doesn't split words is refused in a role or a path" {
   space = each("\u{b}", "\u{85}", "\u{a0}", "\u{2028}", "\u{3000}")
   expect problem_with("deny role a,b{space}") == :whitespace
   expect problem_with("deny path /a{space}b") == :whitespace
+}
+
+test "a comment can have any whitespace but a line break" {
+  space = each("\t", "\u{a0}", "\u{3000}")
   expect problem_with("deny path /a #{space}b") is none
+}
+
+test "a line break is refused anywhere in a comment" {
+  line_break = each("\u{b}", "\u{c}", "\u{85}", "\u{2028}", "\u{2029}")
+  start = each("#", "\u{feff}#", " # a ", "deny path /a#b\t#é # c", "deny\u{c}#")
+  end = each("", "b", " deny", "\r\n")
+  expect problem_with("{start}{line_break}{end}") == :comment_break
+}
+
+test "outside a comment, a form feed is a space and doesn't start a line" {
+  expect parse("\u{c}# a\ndeny path /a#b\u{c}role c\u{c}# d")
+    == [Rule { line_number: 2, verdict: :deny, roles: ["c"], prefix: "/a#b" }]
 }
 
 test "a mistake is reported with its line" {
