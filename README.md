@@ -17,7 +17,13 @@ Build it with `stet build`, which needs Python 3.11 or later and a C compiler. K
     crash: role="" path="" hour=23
     100 requests: 96 agreed, 0 disagreed, 4 crashed, 0 got bad bytecode
 
-Requests are made from the policy's own roles and paths, near misses of them, every hour, and absent fields. If there are at most 10,000 combinations, all are tried. Otherwise it takes a sample of that size, which can miss a fault, or a smaller disagreement than the one reported. `--requests N` changes the number, and `--seed N` the sample. Up to a quarter of a sample goes to requests that match both an `allow` rule and a `deny` rule, beginning with the rules that are closest together.
+Requests are made from the policy's own roles and paths, near misses of them, every hour, and absent fields. If there are at most 10,000 combinations, all are tried. Otherwise it takes a sample of that size, which can miss a fault, or a smaller disagreement than the one reported. The report then ends with a line that says so:
+
+    $ tmp/main examples/office.policy -n 50
+    50 requests: 50 agreed, 0 disagreed, 0 crashed, 0 got bad bytecode
+    this was a sample of 50 out of 7,225 combinations; --requests 7225 tries them all
+
+`--requests N` changes the number, and `--seed N` the sample. Up to a quarter of a sample goes to requests that match both an `allow` rule and a `deny` rule, beginning with the rules that are closest together.
 
 A policy of 1,000 rules takes 5 to 12 seconds, and each crash adds about a tenth of a second.
 

@@ -5,6 +5,9 @@ import ./request { Hour, Request }
 
 pub type Count = Int where it >= 1
 
+// How many requests were generated, and how many it takes to try every combination.
+pub data Coverage { generated: Int, combinations: i128 }
+
 // The values to choose from for each field.
 type Choices { roles: List<Text?>, paths: List<Text?>, hours: List<Hour?> }
 
@@ -180,4 +183,8 @@ pub fn requests_for(rules: [Rule], count: Count, seed: Int) -> List<Request> {
   }
 
   requests.keys()
+}
+
+pub fn coverage_of(rules: [Rule], requests: [Request]) -> Coverage {
+  Coverage { generated: requests.size, combinations: Choices.for_policy(rules).combination_count() }
 }

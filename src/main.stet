@@ -37,8 +37,8 @@ fn run(options: Options) -> Bool {
 
   // What's printed is the report on this run, and only a run with no finding at all passes.
   claim if succeeds {
-    any cross_check.run(rules, _, _) returned findings {
-      io.printed() == report.text(rules, findings).bytes
+    any cross_check.run(rules, requests, _) returned findings {
+      io.printed() == report.text(rules, findings, generator.coverage_of(rules, requests)).bytes
         and result == every _, outcome in findings.outcomes { outcome == :agreed }
     }
   }
@@ -54,7 +54,7 @@ fn run(options: Options) -> Bool {
 
   requests = generator.requests_for(rules, options.requests, options.seed)
   findings = cross_check.run(rules, requests, request => older.ask(request))
-  io.write_stdout(report.text(rules, findings)) catch e {
+  io.write_stdout(report.text(rules, findings, generator.coverage_of(rules, requests))) catch e {
     fail Failure.write_failed("the report is incomplete: {e}")
   }
 

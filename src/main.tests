@@ -15,7 +15,8 @@ fn refusal(message: Str) -> CommandResult {
 test "a policy that's compiled correctly ends with 0" with scenarios {
   with_policy(office, () => {
     expect run_command("policy --requests 300 --seed 7") == CommandResult {
-      stdout: "300 requests: 300 agreed, 0 disagreed, 0 crashed, 0 got bad bytecode\n",
+      stdout: "300 requests: 300 agreed, 0 disagreed, 0 crashed, 0 got bad bytecode\n"
+        + "this was a sample of 300 out of 7,225 combinations; --requests 7225 tries them all\n",
     }
   })
 }
@@ -31,8 +32,51 @@ test "an empty policy is checked too" with scenarios {
 test "a sample has 10,000 requests unless another size is given" with scenarios {
   with_policy("allow role ab,cd,ef,gh,ij,kl,mn,op path /a/\nallow path /b/", () => {
     expect run_command("policy") == CommandResult {
-      stdout: "10,000 requests: 10,000 agreed, 0 disagreed, 0 crashed, 0 got bad bytecode\n",
+      stdout: "10,000 requests: 10,000 agreed, 0 disagreed, 0 crashed, 0 got bad bytecode\n"
+        + "this was a sample of 10,000 out of 12,600 combinations; --requests 12600 tries them all\n",
     }
+  })
+}
+
+test "a sample says that it was one, and how to try every combination" with scenarios {
+  with_policy(office, () => {
+    expect run_command("policy -n 50") == CommandResult {
+      stdout: "50 requests: 50 agreed, 0 disagreed, 0 crashed, 0 got bad bytecode\n"
+        + "this was a sample of 50 out of 7,225 combinations; --requests 7225 tries them all\n",
+    }
+  })
+}
+
+test "five rules are enough for a sample that nobody asked for" with scenarios {
+  with_policy(office + "allow role finance,clerk path /billing/\n", () => {
+    expect run_command("policy") == CommandResult {
+      stdout: "10,000 requests: 10,000 agreed, 0 disagreed, 0 crashed, 0 got bad bytecode\n"
+        + "this was a sample of 10,000 out of 14,850 combinations; --requests 14850 tries them all\n",
+    }
+  })
+}
+
+test "a run is a sample if it leaves out one combination, and not if it has them all"
+    with scenarios {
+  with_policy("allow\n", () => {
+    expect run_command("policy --requests 99") == CommandResult {
+      stdout: "99 requests: 99 agreed, 0 disagreed, 0 crashed, 0 got bad bytecode\n"
+        + "this was a sample of 99 out of 100 combinations; --requests 100 tries them all\n",
+    }
+
+    expect run_command("policy --requests {each(100, 101)}") == CommandResult {
+      stdout: "100 requests: 100 agreed, 0 disagreed, 0 crashed, 0 got bad bytecode\n",
+    }
+  })
+}
+
+test "a sample's size leaves out the requests that shrinking added" with scenarios {
+  with_policy(records, () => {
+    result = run_command("policy -n 100")
+    [_, _, totals, notice] = result.stdout.lines() else panic("the report has four lines")
+    expect totals.cut(' ').0.to_int() is some(tried) and tried > 100
+    expect notice
+      == "this was a sample of 100 out of 2,100 combinations; --requests 2100 tries them all"
   })
 }
 

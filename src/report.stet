@@ -3,6 +3,7 @@ import json
 import system
 import ./bytecode { Fault }
 import ./cross_check { Findings, Outcome, Outcomes, size_of }
+import ./generator { Coverage }
 import ./policy { Rule }
 import ./request { Request, Verdict }
 
@@ -81,11 +82,20 @@ fn totals(outcomes: Outcomes) -> Text {
   "{outcomes.size.with_noun("request", "requests")}: {counts.join(", ")}\n"
 }
 
-pub fn text(rules: [Rule], findings: Findings) -> Text {
+// The last number has no commas, so that it can be pasted.
+fn sample_notice(coverage: Coverage) -> Text {
+  all = coverage.combinations.text()
+  "this was a sample of {coverage.generated.with_commas()} out of {all.with_commas()} "
+    + "combinations; --requests {all} tries them all\n"
+}
+
+pub fn text(rules: [Rule], findings: Findings, coverage: Coverage) -> Text {
   var report = failures(findings.outcomes)
   if findings.smallest is some(smallest) {
     report.add(disagreement(rules, smallest, findings.outcomes))
   }
 
-  report + totals(findings.outcomes)
+  report.add(totals(findings.outcomes))
+  if coverage.generated < coverage.combinations { report.add(sample_notice(coverage)) }
+  report
 }

@@ -3,7 +3,8 @@ import ./parser
 
 fn report_of(source: Str, requests: [Request], compile: fn(Request) -> Answer) -> List<Text> {
   rules = parser.parse(source)
-  text(rules, cross_check.run(rules, requests, compile)).lines().map(line => "{line}")
+  coverage = Coverage { generated: requests.size, combinations: requests.size }
+  text(rules, cross_check.run(rules, requests, compile), coverage).lines().map(line => "{line}")
 }
 
 test "a run with nothing wrong has only its totals" {
@@ -131,3 +132,17 @@ test "whatever the compiler replies, the report matches a plain model" (replies:
 
   expect lines == model_report(replies)
 }
+
+test "whatever the compiler replies, a sample adds one line, after the totals" (replies: Replies) {
+  findings = cross_check.run([], [Request { hour: 4 }], request => {
+    answer_for(replies[(request.hour else 0) % replies.size])
+  })
+
+  expect text([], findings, Coverage { generated: 1, combinations: 2 })
+    == text([], findings, Coverage { generated: 1, combinations: 1 })
+      + "this was a sample of 1 out of 2 combinations; --requests 2 tries them all\n"
+}
+
+expect sample_notice(Coverage { generated: 1_000, combinations: 12_345_678_901 })
+  == "this was a sample of 1,000 out of 12,345,678,901 combinations; "
+    + "--requests 12345678901 tries them all\n"

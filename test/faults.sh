@@ -28,3 +28,13 @@ crash: hour=3
 100 requests: 4 agreed, 0 disagreed, 1 crashed, 0 got bad bytecode, 95 unchecked because the compiler couldn't be rebuilt
 END
 done
+
+# A sample says that it was one even if the compiler was lost. Here the first request crashes it.
+options='--requests 99'
+check None 'setattr(Compiler, "compile", lambda *_: segfault())' 'throw()'
+sed -i 's/^crash: .*/crash/' out
+expect 1 'killed by signal 11' <<'END'
+crash
+99 requests: 0 agreed, 0 disagreed, 1 crashed, 0 got bad bytecode, 98 unchecked because the compiler couldn't be rebuilt
+this was a sample of 99 out of 100 combinations; --requests 100 tries them all
+END

@@ -10,6 +10,7 @@ cp "$tests/faulty_compiler.py" "$compiler/policyc.py"
 mkfifo "$compiler/on_load"
 echo None > "$compiler/on_import"
 echo allow > policy
+options=  # A script may set this to more of the command line.
 
 # Gives the copy's compiler 2 seconds for each call, in place of a minute. slow/hang.sh waits for
 # the real limit.
@@ -37,7 +38,7 @@ check() {
   for _ in $(seq 200); do printf '%s\n' "$load" >&3; done
 
   code=0
-  launch "$faulty" policy > out 2> err 3>&- || code=$?
+  launch "$faulty" policy $options > out 2> err 3>&- || code=$?
   exec 3>&-
 }
 

@@ -16,3 +16,4 @@ cat out
 grep -qx 'smallest disagreement: role="clerk" path="/vault/forms/" hour=5' out
 grep -qx '  the rules say deny (line 701), but the bytecode says allow' out
 grep -q ' 0 crashed, 0 got bad bytecode$' out
+tail -n 1 out | grep -qx 'this was a sample of 10,000 out of [0-9,]* combinations; --requests [0-9]* tries them all'
