@@ -27,6 +27,8 @@ Requests are made from the policy's own roles and paths, near misses of them, ev
 
 A policy of 1,000 rules takes 5 to 12 seconds, and each crash adds about a tenth of a second.
 
+A request or a load of the policy that takes over 60 seconds counts as a crash. The report comes only at the end, so if the compiler hangs often, shorten that wait with `--timeout SECONDS`, from 1 to 3600.
+
 The cause of each crash goes to standard error. If the compiler can't be rebuilt, the report has what was found until then, and counts the other requests as unchecked. The exit code is 0 if every request agreed, 1 if any didn't, 2 for a bad policy or command line or a compiler that won't start, and 3 if the report couldn't be written.
 
 ## Policies
@@ -59,5 +61,5 @@ It's legacy/policyc.py, and src/bytecode.stet defines its bytecode. It has three
 ## What's only tested or checked
 - The jumps in the compiler's bytecode are also checked on every call, as it comes back from Python. So is the form of each instruction.
 - Tests cover parsing, which requests are generated, the report's words and totals, and the other exit codes.
-- Nothing in Python is proved, and nor are noticing a crash and rebuilding. Scripts in test/ try those on a copy of the built program, with a compiler that raises, exits, segfaults, hangs or returns something that isn't bytecode. They also make it fail as it's imported, as it first loads the policy and as it's rebuilt, have it change its signals and timers, and suspend the run while it's busy.
-- Those scripts cut the limit on a hang to 2 seconds. slow/hang.sh waits the whole minute, so it's run by hand. A hang is ended by Python's `faulthandler` watchdog, so a compiler that canceled that could hang the run.
+- Nothing in Python is proved, and nor are noticing a crash, the time limit and rebuilding. Scripts in test/ try those on a copy of the built program, with a compiler that raises, exits, segfaults, hangs or returns something that isn't bytecode. They also make it fail as it's imported, as it first loads the policy and as it's rebuilt, have it change its signals and timers, and suspend the run while it's busy.
+- Those scripts cut the limit on a hang to a few seconds. slow/hang.sh waits the default minute, so it's run by hand. A hang is ended by Python's `faulthandler` watchdog, so a compiler that canceled that could hang the run.

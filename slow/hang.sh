@@ -1,5 +1,5 @@
 #!/bin/sh
-# Waits the full 60 seconds for a compiler that hangs. test/faults.sh shortens that wait.
+# Waits the default 60 seconds for a compiler that hangs, and longer for one that's given longer.
 # Run it from the project's top, after `stet build`.
 set -eu
 tests=$PWD/test
@@ -13,4 +13,10 @@ started=$(date +%s)
 check 'hang(70)' None
 expect_one_crash 'Timeout (0:01:00)!'
 [ $(($(date +%s) - started)) -ge 60 ] || fail "it was ended early"
+
+options='--timeout 3600'
+check 'work(65)' None
+expect 0 busy <<'END'
+100 requests: 100 agreed, 0 disagreed, 0 crashed, 0 got bad bytecode
+END
 echo passed

@@ -9,18 +9,18 @@ from contextlib import contextmanager
 
 from stet import Instruction, Request, Test, Verdict
 
-HANG_SECONDS = 60
+IMPORT_SECONDS = 60
 STDERR = 2  # The compiler may have replaced or closed sys.stderr.
 
 
 @contextmanager
-def ending_if_hung():
+def ending_if_hung(seconds: int):
     """Stet can't interrupt a call, so a watchdog turns a hang into a crash, and logs where it was.
 
     The watchdog is a thread in C. It needs neither the interpreter's lock nor a signal, which the
     compiler or our caller could have taken over.
     """
-    faulthandler.dump_traceback_later(HANG_SECONDS, exit=True, file=STDERR)
+    faulthandler.dump_traceback_later(seconds, exit=True, file=STDERR)
     try:
         yield
     finally:
@@ -33,7 +33,7 @@ for stop in signal.SIGTSTP, signal.SIGTTIN, signal.SIGTTOU:
     signal.signal(stop, signal.SIG_IGN)
 
 # Importing it runs its code too.
-with ending_if_hung():
+with ending_if_hung(IMPORT_SECONDS):
     import policyc
 
 
@@ -99,19 +99,20 @@ class Converter:
 
 
 class Compiler:
-    def __init__(self, source: str):
+    def __init__(self, source: str, timeout: int):
         self.source = source
+        self.timeout = timeout
         self.older = None
         # A policy has fewer instructions than characters, apart from the last deny.
         self.converter = Converter(room=len(source) + 1)
 
     @staticmethod
-    def for_policy(source: str) -> Compiler:
-        return Compiler(source)
+    def for_policy(source: str, timeout: int) -> Compiler:
+        return Compiler(source, timeout)
 
     def load(self) -> None:
         try:
-            with ending_if_hung():
+            with ending_if_hung(self.timeout):
                 self.older = policyc.Compiler(self.source)
         except Exception as error:
             print(f"loading the policy: {error!a}", file=sys.stderr, flush=True)
@@ -122,7 +123,7 @@ class Compiler:
             # A process that ended between two calls is replaced without Stet seeing a crash.
             if self.older is None:
                 self.load()
-            with ending_if_hung():
+            with ending_if_hung(self.timeout):
                 return self.converter.to_program(self.older.compile(request))
         except BaseException as error:
             # The exception may have left the compiler half changed. Ending the process makes it a

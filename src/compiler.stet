@@ -9,12 +9,15 @@ import ./request { Request }
 
 const load_tries = 3
 
+// How long a request or a load may take, before the compiler's process is ended.
+pub type Seconds = Int where 1 <= it <= 3600
+
 // Holds the parsed policy file.
 pub foreign type Compiler
 
 pub port Python {
-  // This only keeps the source. It's called by main's own task, where a crash can't be caught.
-  Compiler.for_policy(source: Str) -> Compiler
+  // This only keeps its arguments. It's called by main's own task, where a crash can't be caught.
+  Compiler.for_policy(source: Str, timeout: Seconds) -> Compiler
 
   // Has the older compiler parse that source, in a new process if the last one crashed.
   Compiler.load(self) fails glue.LibraryError
@@ -30,9 +33,9 @@ pub type Answer = code(List<Instruction>) | refused | crashed | not_asked
 // The compiler is lost once it has crashed and couldn't be rebuilt.
 pub type Session { compiler: Compiler, is_lost: Bool = false }
 
-// After each crash, the compiler is loaded again from this same source.
-pub fn start(source: Str) -> Session {
-  compiler = reopen.after_crash(() => Compiler.for_policy(source))
+// After each crash, the compiler is loaded again from this same source, with the same timeout.
+pub fn start(source: Str, timeout: Seconds) -> Session {
+  compiler = reopen.after_crash(() => Compiler.for_policy(source, timeout))
   load(compiler)
   Session { compiler }
 }

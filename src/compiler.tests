@@ -5,7 +5,7 @@ import ./policy { Rule }
 import ./samples { Prefix, Role, SampleRules, rules_of, source_of }
 
 test "a rule becomes tests and jumps, and a program ends by denying" {
-  var session = start("\u{feff}# staff\r\nallow\trole a,b path /x#1 hours 9-17 #days\r\n")
+  var session = start("\u{feff}# staff\r\nallow\trole a,b path /x#1 hours 9-17 #days\r\n", 60)
   expect session.ask(Request { hour: 9 }) == :code([
     :jump_if(:role_is("a"), 2),
     :jump_if(:role_is("b"), 1),
@@ -20,7 +20,7 @@ test "a rule becomes tests and jumps, and a program ends by denying" {
 }
 
 test "a policy that the compiler can't parse is an error" {
-  expect start("allow\nalow") fails glue.LibraryError {
+  expect start("allow\nalow", 60) fails glue.LibraryError {
     message: "PolicyError: line 2: unknown verdict",
   }
 }
@@ -28,9 +28,9 @@ test "a policy that the compiler can't parse is an error" {
 test "code that jumps out of the program is refused, and isn't taken for a crash" {
   sim.allow_panics(1)
   roles = List.filled_by(128, number => "r{number}")
-  var fitting = start("allow role {roles[..127].join(",")}")
+  var fitting = start("allow role {roles[..127].join(",")}", 60)
   expect fitting.ask(Request {}) is :code(_)
-  var wrapping = start("allow role {roles.join(",")}")
+  var wrapping = start("allow role {roles.join(",")}", 60)
   expect wrapping.ask(Request {}) == :refused
 }
 
@@ -43,7 +43,7 @@ test "apart from its known defects, the compiler agrees with the rules" (
   rules = rules_of(written)
     .flat_map(rule => [rule, Rule { line_number: 0, verdict: :allow, roles: ["nobody"] }])
   has_overnight = rules.any(rule => rule.hours is some(window) and window.end < window.start)
-  var session = start(source_of(rules))
+  var session = start(source_of(rules), 60)
 
   for hour in -1..=(if has_overnight { 22 } else { 23 }) {
     request = Request {

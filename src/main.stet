@@ -1,4 +1,4 @@
-// crosscheck POLICY [--requests N] [--seed N]
+// crosscheck POLICY [--requests N] [--seed N] [--timeout SECONDS]
 import cli
 import io
 import system
@@ -13,10 +13,14 @@ data Options {
   policy: cli.File,
   requests: generator.Count = 10_000,  // generate at most this many requests
   seed: Int = 0,  // choose other requests, if there are too many to try them all
+  timeout: compiler.Seconds = 60,  // count a request or a load that takes longer as a crash
 }
 
 Options is cli.Cli {
-  policy as "POLICY", requests as "-n --requests N", seed as "--seed N"
+  policy as "POLICY",
+  requests as "-n --requests N",
+  seed as "--seed N",
+  timeout as "--timeout SECONDS"
 }
 
 type Failure = bad_policy(Text) | write_failed(Text)
@@ -25,7 +29,7 @@ type Failure = bad_policy(Text) | write_failed(Text)
 fn run(options: Options) -> Bool {
   // The file is read once, so both readings and every rebuild have the same policy.
   claim io.read_text.calls.size <= 1
-  claim before compiler.start(source) { io.read_text returned source }
+  claim before compiler.start(source, _) { io.read_text returned source }
   claim before cross_check.run(rules, _, _) {
     any parser.parse(source) returned parsed { io.read_text returned source and parsed == rules }
   }
@@ -48,7 +52,7 @@ fn run(options: Options) -> Bool {
     fail Failure.bad_policy("line {e.line_number}: {e.problem.message}")
   }
 
-  var older = compiler.start(source) catch e {
+  var older = compiler.start(source, options.timeout) catch e {
     fail Failure.bad_policy("the compiler can't load this policy: {e.message}")
   }
 

@@ -117,6 +117,26 @@ test "a bad policy or command line ends with 2" with scenarios {
   })
 }
 
+test "a timeout changes nothing if the compiler answers in time" with scenarios {
+  with_policy(records, () => {
+    expect run_command("policy --timeout {each(1, 5, 3600)}") == CommandResult {
+      exit_code: 1,
+      stdout: `smallest disagreement: role="auditor" path="/records/medical/" hour=9`
+        + "\n  the rules say allow (line 2), but the bytecode says deny\n"
+        + "2,100 requests: 2,084 agreed, 16 disagreed, 0 crashed, 0 got bad bytecode\n",
+    }
+  })
+}
+
+test "a timeout has to be a whole number from 1 to 3600" with scenarios {
+  value = each("0", "3601", "-1", "1.5", "5s", "soon", "99999999999999999999", "")
+  with_policy("allow\n", () => {
+    result = run_command("policy --timeout {value}")
+    expect result.exit_code == 2 and result.stdout == ""
+    expect result.stderr.contains("--timeout")
+  })
+}
+
 test "a policy whose lines end in CR alone doesn't pass as one long comment" with scenarios {
   with_policy(records.replace("\n", "\r"), () => {
     expect run_command("policy")

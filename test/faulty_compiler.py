@@ -43,13 +43,26 @@ def linger():
     print("it ended by itself", file=sys.stderr, flush=True)
 
 
-def work():
-    """Is busy for a moment, which is no fault, and gives the right answer."""
+def work(seconds=0.5):
+    """Is busy for a while, which is no fault, and gives the right answer."""
     global has_misbehaved
     has_misbehaved = False
     print("busy", file=sys.stderr, flush=True)
-    time.sleep(0.5)
+    time.sleep(seconds)
     return [("allow",)]
+
+
+def hang_at(hour):
+    """Makes every request at this hour hang, and then get the wrong answer if nothing ended it."""
+    compile = Compiler.compile
+
+    def late_and_wrong(self, request):
+        if request.hour != hour:
+            return compile(self, request)
+        hang(3)
+        return [("deny",)]
+
+    Compiler.compile = late_and_wrong
 
 
 def segfault():

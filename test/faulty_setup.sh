@@ -12,12 +12,13 @@ echo None > "$compiler/on_import"
 echo allow > policy
 options=  # A script may set this to more of the command line.
 
-# Gives the copy's compiler 2 seconds for each call, in place of a minute. slow/hang.sh waits for
-# the real limit.
+# Gives the copy's compiler 2 seconds for each call, in place of a minute. No option does that for
+# its import, so the copy is edited. slow/hang.sh waits for the whole minute.
 shorten_hang_limit() {
+  options='--timeout 2'
   glue=$compiler/../glue/src
-  grep -qx 'HANG_SECONDS = 60' "$glue/compiler.py"
-  sed -i 's/^HANG_SECONDS = 60$/HANG_SECONDS = 2/' "$glue/compiler.py"
+  grep -qx 'IMPORT_SECONDS = 60' "$glue/compiler.py"
+  sed -i 's/^IMPORT_SECONDS = 60$/IMPORT_SECONDS = 2/' "$glue/compiler.py"
   rm -rf "$glue/__pycache__"
 }
 
