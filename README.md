@@ -56,10 +56,11 @@ It's legacy/policyc.py, and src/bytecode.stet defines its bytecode. It has three
 - **The interpreter.** It refuses exactly the programs with a jump that leaves the program. Any other program ends just as it would with no limit on its steps: with the same verdict, or by running off its end. It's called endless exactly when it would never end. The interpreter itself always ends, and never panics. What the instructions mean is defined by `is_met`, `position` and `ending_after` in src/bytecode.stet.
 - **The comparison.** Each generated request gets one outcome, which comes from the answer for that request, and none is asked twice. It's a disagreement exactly when the interpreter gives a verdict that isn't the rules', so a crash is never one. Getting that answer from Python is only tested.
 - **The search.** It picks a disagreement whenever it met one, and none that it met is smaller, by the order in NOTES.md. Every way of dropping that request's fields and lowering its hour has an outcome too, and none is a disagreement. They agreed, unless they crashed, got bad bytecode or came after the compiler was lost.
-- **The exit code.** A check ends with 0 exactly when every request agreed and the report was written. What the report says is only tested.
+- **Samples.** A report ends with the line about a sample exactly when there are more combinations than `--requests`, and that many requests were then generated. Otherwise every combination was generated. Which values go into the combinations, that none is counted twice, and the numbers in that line are only tested.
+- **The exit code.** A check ends with 0 exactly when every request agreed and the report was written. What else the report says is only tested.
 
 ## What's only tested or checked
 - The jumps in the compiler's bytecode are also checked on every call, as it comes back from Python. So is the form of each instruction.
-- Tests cover parsing, which requests are generated, the report's words and totals, and the other exit codes.
+- Tests cover parsing, which requests go into a sample, the report's words and totals, and the other exit codes.
 - Nothing in Python is proved, and nor are noticing a crash, the time limit and rebuilding. Scripts in test/ try those on a copy of the built program, with a compiler that raises, exits, segfaults, hangs or returns something that isn't bytecode. They also make it fail as it's imported, as it first loads the policy and as it's rebuilt, have it change its signals and timers, and suspend the run while it's busy.
 - Those scripts cut the limit on a hang to a few seconds. slow/hang.sh waits the default minute, so it's run by hand. A hang is ended by Python's `faulthandler` watchdog, so a compiler that canceled that could hang the run.

@@ -8,6 +8,8 @@ pub type Count = Int where it >= 1
 // How many requests were generated, and how many it takes to try every combination.
 pub data Coverage { generated: Int, combinations: i128 }
 
+pub fn Coverage.is_sample(self) -> Bool { @generated < @combinations }
+
 // The values to choose from for each field.
 type Choices { roles: List<Text?>, paths: List<Text?>, hours: List<Hour?> }
 
@@ -43,11 +45,34 @@ fn Choices.for_policy(rules: [Rule]) -> Choices {
 
 fn Choices.combination_count(self) -> i128 { i128(@roles.size) * @paths.size * @hours.size }
 
+spec fn Choices.has(self, request: Request) -> Bool {
+  @roles.has(request.role) and @paths.has(request.path) and @hours.has(request.hour)
+}
+
 fn Choices.every_request(self) -> List<Request> {
+  claim result.size == @combination_count()
+  claim every request: Request {
+    if @has(request) { result.has(request) }
+  }
+
   var requests = List<Request>()
-  for role in @roles {
-    for path in @paths {
-      for hour in @hours { requests.push(Request { role, path, hour }) }
+  for role_at, role in @roles {
+    invariant requests.size == role_at * @paths.size * @hours.size
+    invariant every request: Request {
+      if @has(request) and @roles[..role_at].has(request.role) { requests.has(request) }
+    }
+
+    for path_at, path in @paths {
+      invariant requests.size == (role_at * @paths.size + path_at) * @hours.size
+      invariant every request: Request {
+        if @has(request)
+            and (@roles[..role_at].has(request.role)
+              or (request.role == role and @paths[..path_at].has(request.path))) {
+          requests.has(request)
+        }
+      }
+
+      requests.append(@hours.map(hour => Request { role, path, hour }))
     }
   }
 
@@ -147,9 +172,13 @@ fn overlaps(rules: [Rule], limit: Int, edit rng: random.Rng) -> List<Choices> {
 // At most `count` requests whose verdict may depend on the order of two rules. Each pair of rules
 // gets an equal share.
 fn contested_requests(rules: [Rule], count: Int, edit rng: random.Rng) -> List<Request> {
+  claim result.size <= max(count, 0)
+
   var requests = List<Request>()
   contested = overlaps(rules, count, edit rng)
-  for overlap in contested {
+  for at, overlap in contested {
+    invariant requests.size <= if at == 0 { 0 } else { at * (count / contested.size) }
+
     requests.append(rng.sample(overlap.every_request(), count / contested.size))
   }
 
@@ -159,6 +188,18 @@ fn contested_requests(rules: [Rule], count: Int, edit rng: random.Rng) -> List<R
 // Returns every combination of the fields' values if there are at most `count`, and otherwise that
 // many different ones.
 pub fn requests_for(rules: [Rule], count: Count, seed: Int) -> List<Request> {
+  claim coverage_of(rules, result).is_sample()
+    == (Choices.for_policy(rules).combination_count() > count)
+
+  // A sample has the size that was asked for, and a run that isn't called one leaves nothing out.
+  claim if coverage_of(rules, result).is_sample() {
+    result.size == count and coverage_of(rules, result).generated == count
+  } else {
+    every request: Request {
+      if Choices.for_policy(rules).has(request) { result.has(request) }
+    }
+  }
+
   choices = Choices.for_policy(rules)
   if choices.combination_count() <= count { return choices.every_request() }
 

@@ -36,7 +36,9 @@ fn run(options: Options) -> Bool {
 
   // Every request that's generated for those rules is checked.
   claim before cross_check.run(rules, requests, _) {
-    generator.requests_for(rules, _, _) returned requests
+    any generator.requests_for(given, count, _) returned generated {
+      given == rules and count == options.requests and generated == requests
+    }
   }
 
   // What's printed is the report on this run, and only a run with no finding at all passes.

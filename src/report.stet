@@ -67,6 +67,8 @@ fn disagreement(rules: [Rule], smallest: Request, outcomes: Outcomes) -> Text {
 }
 
 fn totals(outcomes: Outcomes) -> Text {
+  claim result.ends_with("bytecode\n") or result.ends_with("rebuilt\n")
+
   var counts: List<Text> = [
     "{outcomes.count((_, outcome) => outcome is :agreed).with_commas()} agreed",
     "{outcomes.count((_, outcome) => outcome is :disagreed).with_commas()} disagreed",
@@ -90,12 +92,14 @@ fn sample_notice(coverage: Coverage) -> Text {
 }
 
 pub fn text(rules: [Rule], findings: Findings, coverage: Coverage) -> Text {
+  claim result.ends_with(" tries them all\n") == coverage.is_sample()
+
   var report = failures(findings.outcomes)
   if findings.smallest is some(smallest) {
     report.add(disagreement(rules, smallest, findings.outcomes))
   }
 
   report.add(totals(findings.outcomes))
-  if coverage.generated < coverage.combinations { report.add(sample_notice(coverage)) }
+  if coverage.is_sample() { report.add(sample_notice(coverage)) }
   report
 }
