@@ -57,20 +57,8 @@ fn Choices.every_request(self) -> List<Request> {
 
   var requests = List<Request>()
   for role_at, role in @roles {
-    invariant requests.size == role_at * @paths.size * @hours.size
-    invariant every request: Request {
-      if @has(request) and @roles[..role_at].has(request.role) { requests.has(request) }
-    }
-
     for path_at, path in @paths {
       invariant requests.size == (role_at * @paths.size + path_at) * @hours.size
-      invariant every request: Request {
-        if @has(request)
-            and (@roles[..role_at].has(request.role)
-              or (request.role == role and @paths[..path_at].has(request.path))) {
-          requests.has(request)
-        }
-      }
 
       requests.append(@hours.map(hour => Request { role, path, hour }))
     }

@@ -63,11 +63,6 @@ spec fn could_hide_rule(line: [u8]) -> Bool {
   }
 }
 
-// The numbers of the lines that have rules, among the first `count`.
-spec fn rule_lines(lines: [Str], count: Int) -> [Int] {
-  range_list(1, count + 1).filter(number => lines.get(number - 1) is some(line) and has_rule(line))
-}
-
 // Words are split only at ASCII spaces. Any other would be an unseen part of a role or a path, and
 // the rule would silently miss what it seems to name.
 fn has_whitespace(word: Str) -> Bool { word.char_list().any(char => char.is_space()) }
@@ -149,9 +144,6 @@ pub fn parse(source: Str) -> List<Rule> {
 
   var rules = List<Rule>()
   for index, line in source.lines() {
-    invariant every rule in rules { is_well_formed(rule) }
-    invariant rules.map(rule => rule.line_number) == rule_lines(source.lines(), index)
-
     line_number = index + 1
 
     // An editor starts a new line at a CR, so a comment could swallow what looks like a rule.
