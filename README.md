@@ -25,7 +25,7 @@ Requests are made from the policy's own roles and paths, near misses of them, ev
 
 `--requests N` changes the number, and `--seed N` the sample. Up to a quarter of a sample goes to requests that match both an `allow` rule and a `deny` rule, beginning with the rules that are closest together.
 
-A policy of 1,000 rules takes 5 to 12 seconds, and each crash adds about a tenth of a second.
+The time grows with the number of requests, and with how many conditions are in force at each hour. With 10,000 requests and 1,000 rules that each have a role, a path and hours, we measured 7 seconds if each rule lasts two hours, about 20 if it lasts from 9 to 17, and 24 to 28 if it lasts nearly all day. Longer lists of roles or a slower machine take longer. Each crash adds about a tenth of a second, and each hang adds the whole time limit.
 
 A request or a load of the policy that takes over 60 seconds counts as a crash. The report comes only at the end, so if the compiler hangs often, shorten that wait with `--timeout SECONDS`, from 1 to 3600.
 
@@ -43,6 +43,10 @@ A rule is `allow` or `deny`, and then any of three conditions, which must all ho
 | `role a,b` | one of these roles |
 | `path /docs/` | a path that begins with this text |
 | `hours 9-17` | an hour from 9 to 16. `22-6` runs past midnight, and `18-24` until it |
+
+**Beware of zero-width characters,** such as U+200B. One in a role or a path is accepted and compared byte for byte, so a rule can miss the role or path that it seems to name. The compiler reads it in the same way, so nothing is reported.
+
+A comment can't contain a form feed, a vertical tab, U+0085, U+2028 or U+2029, since an editor may show those as a new line.
 
 ## The older compiler
 It's legacy/policyc.py, and src/bytecode.stet defines its bytecode. It has three deliberate defects:

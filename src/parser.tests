@@ -69,6 +69,11 @@ test "outside a comment, a form feed is a space and doesn't start a line" {
     == [Rule { line_number: 2, verdict: :deny, roles: ["c"], prefix: "/a#b" }]
 }
 
+test "a zero-width character stays in a role or a path" {
+  expect parse("deny role a\u{200b} path /\u{200d}b")
+    == [Rule { line_number: 1, verdict: :deny, roles: ["a\u{200b}"], prefix: "/\u{200d}b" }]
+}
+
 test "a mistake is reported with its line" {
   expect parse("allow\n\nalow") fails InvalidLine { line_number: 3, problem: :bad_verdict }
 }
