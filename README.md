@@ -25,7 +25,7 @@ Requests are made from the policy's own roles and paths, near misses of them, ev
 
 `--requests N` changes the number, and `--seed N` the sample. Up to a quarter of a sample goes to requests that match both an `allow` rule and a `deny` rule, beginning with the rules that are closest together.
 
-The time grows with the number of requests, and with how many conditions are in force at each hour. With 10,000 requests and 1,000 rules that each have a role, a path and hours, we measured 7 seconds if each rule lasts two hours, about 20 if it lasts from 9 to 17, and 24 to 28 if it lasts nearly all day. Longer lists of roles or a slower machine take longer. Each crash adds about a tenth of a second, and each hang adds the whole time limit.
+The time grows with the number of requests, and with how many conditions are in force at each hour. With 10,000 requests and 1,000 rules that each have a role, a path and hours, we measured 7 seconds if each rule lasts two hours, about 20 if it lasts from 9 to 17, and 24 to 28 if it lasts nearly all day. Longer lists of roles or a slower machine take longer. Each crash adds about a tenth of a second, and each hang adds the whole time limit. Every request is kept in memory, at about 400 MB for a million, so a large policy has too many combinations to try them all.
 
 A request or a load of the policy that takes over 60 seconds counts as a crash. The report comes only at the end, so if the compiler hangs often, shorten that wait with `--timeout SECONDS`, from 1 to 3600.
 
@@ -60,7 +60,7 @@ It's legacy/policyc.py, and src/bytecode.stet defines its bytecode. It has three
 - **The interpreter.** It refuses exactly the programs with a jump that leaves the program. Any other program ends just as it would with no limit on its steps: with the same verdict, or by running off its end. It's called endless exactly when it would never end. The interpreter itself always ends, and never panics. What the instructions mean is defined by `is_met`, `position` and `ending_after` in src/bytecode.stet.
 - **The comparison.** Each generated request gets one outcome, which comes from the answer for that request, and none is asked twice. It's a disagreement exactly when the interpreter gives a verdict that isn't the rules', so a crash is never one. Getting that answer from Python is only tested.
 - **The search.** It picks a disagreement whenever it met one, and none that it met is smaller, by the order in NOTES.md. Every way of dropping that request's fields and lowering its hour has an outcome too, and none is a disagreement. They agreed, unless they crashed, got bad bytecode or came after the compiler was lost.
-- **Samples.** A report ends with the line about a sample exactly when there are more combinations than `--requests`, and that many requests were then generated. Otherwise every combination was generated. Which values go into the combinations, that none is counted twice, and the numbers in that line are only tested.
+- **Samples.** A report ends with the line about a sample exactly when there are more combinations than `--requests`, and the sample then has `--requests` requests. If it has no such line, every combination was generated. Which values go into the combinations, that none is counted twice, and the numbers in that line are only tested.
 - **The exit code.** A check ends with 0 exactly when every request agreed and the report was written. What else the report says is only tested.
 
 ## What's only tested or checked
