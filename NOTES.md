@@ -13,6 +13,9 @@ None.
 7. No rule is lost behind a line break in a comment.
 8. A report says that it was a sample exactly when it was one.
 9. A request that outlasts the time limit is a crash, never a disagreement, and the run goes on with a rebuilt compiler.
+10. In a summary, every request that disagreed, crashed or got bad bytecode is counted in exactly one entry, of its own kind, so the entries add up to the totals.
+11. If the run met a request that's wrongly allowed, a summary has an entry that says so, and names the line that should have denied it, if there is one.
+12. Every example in a summary failed as its entry says, and has no reduction that failed in the same way. A reduction is what's left of a request after dropping fields or lowering its hour.
 
 ## Other rules
 ### Settled by the owner
@@ -32,10 +35,19 @@ None.
 - A policy is refused if a comment has a form feed, a vertical tab, U+0085, U+2028 or U+2029 anywhere in it. None of those counts in a line's number. Outside a comment, a form feed is a space.
 - The hour is a request's only number. Digits in a path are text, and aren't lowered.
 - Of two requests, the smaller has fewer fields, then the earlier hour, the shorter path and the shorter role. Lengths are in bytes, and in those last three an absent field counts as 0.
-- Only the smallest disagreement is printed, and the rest are counted. Every request that crashed or got bad bytecode is listed.
+- Without `--summary`, only the smallest disagreement is printed, and the rest are counted. Every request that crashed or got bad bytecode is listed.
 - A reported role or path is quoted as in JSON. Control characters and direction marks that JSON leaves alone are escaped as bytes, such as `\xc2\x9b`.
 - Bytecode that jumps outside, runs off its end or would loop has no verdict. It's reported as bad bytecode, and not as a disagreement or a crash.
 - It's a crash if the compiler's process dies, or if it raises an exception, returns something that isn't bytecode or takes longer than `--timeout` on a request. Time suspended by Ctrl-Z doesn't count, but time frozen by SIGSTOP does.
 - The policy file is read once. Editing it during a run changes neither the direct reading nor a rebuilt compiler.
 - The first load of the policy gets three tries, as a rebuild does. A failed try is logged, and isn't a finding. If all three fail, or the compiler can't be imported to begin with, the run ends with 2.
-- Shrinking tries up to 99 more requests than `--requests` allows, and the totals include them. No request is tried twice.
+- Without `--summary`, shrinking tries up to 99 more requests than `--requests` allows, and the totals include them. No request is tried twice.
+
+### Summaries
+- A summary breaks a tie between two requests by the path and then the role, byte by byte, with an absent field first.
+- There's an entry for each line that decides a disagreeing request, and one for those that match no rule. Its example is the smallest of its requests that has no disagreeing reduction in any entry. If they all have one, the entry stays, with no example.
+- Each crash with no crashing reduction has an entry. Any other crash is counted under the smallest of those that it reduces to. Bad bytecode is the same, with its three reasons kept apart.
+- Wrongly allowed comes first, by line, with `no rule matches` last. Then come wrongly denied, by line, then crashes and then bad bytecode, each by their examples, whatever the reason.
+- A summary tries all that the plain report would, and then as many more requests as its entries need, but none twice. They count in the totals and the entries, whatever they find.
+- A crash or bad bytecode isn't shrunk if it already reduces to an example of its kind. Nor is a disagreement whose entry already has a smaller example.
+- If the compiler is lost, what was found is still summarized. The reductions that shrinking still needed count as unchecked in the totals, as in the plain report. Unchecked requests are in no entry, and an example says how many of its reductions went unchecked, or for a disagreement, got no verdict.
