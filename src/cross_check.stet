@@ -46,6 +46,20 @@ pub proof fn size_of_puts_the_smaller_first(a: Request, b: Request) {
   claim (size_of(a) < size_of(b)) == is_smaller(a, b)
 }
 
+// A summary's order. It breaks the ties of `size_of` by the path and then the role, with an absent
+// field first.
+pub fn order_of(request: Request) -> ((Int, Int, Int), (Bool, Text), (Bool, Text)) {
+  (size_of(request), absent_first(request.path), absent_first(request.role))
+}
+
+fn absent_first(field: Text?) -> (Bool, Text) { (field is not none, field else "") }
+
+// Says whether no reduction of the request is known to have the same outcome.
+pub fn is_minimal(outcomes: Outcomes, request: Request) -> Bool {
+  outcome = outcomes.get(request)
+  not request.reductions().any(part => outcomes.get(part) == outcome)
+}
+
 fn disagrees(outcomes: Outcomes, request: Request) -> Bool {
   outcomes.get(request) is some(:disagreed)
 }
