@@ -2,7 +2,7 @@
 // differ.
 import ./bytecode { Fault }
 import ./compiler { Answer }
-import ./policy { Rule }
+import ./policy { Decision, Rule }
 import ./request { Request, is_reduction, is_smaller }
 
 pub type Outcome = agreed | disagreed | crashed | bad_bytecode(Fault) | unchecked
@@ -148,4 +148,54 @@ pub fn run(rules: [Rule], requests: [Request], compile: fn(Request) -> Answer) -
   try_each(rules, reductions, edit outcomes, compile)
   smallest = smallest_disagreement(outcomes, reductions) else first
   Findings { outcomes, smallest }
+}
+
+fn smallest_first(requests: [Request]) -> List<Request> {
+  requests.sorted_by(request => order_of(request))
+}
+
+// Tries the request's reductions until one has its outcome, and returns that one, or else the
+// request. It tries nothing, and returns none, if such a reduction is known already.
+//
+// The smallest go first. So whatever this finds, of any kind, has had its own reductions tried, and
+// shrinking a crash costs at most one more crash.
+fn shrink(
+  rules: [Rule],
+  request: Request,
+  edit outcomes: Outcomes,
+  compile: fn(Request) -> Answer,
+) -> Request? {
+  if not is_minimal(outcomes, request) { return none }
+  for part in smallest_first(request.reductions()) {
+    try_each(rules, [part], edit outcomes, compile)
+    if outcomes.get(part) == outcomes.get(request) { return part }
+  }
+
+  request
+}
+
+// Finds a minimal example for each line that decides a disagreement, if it has one.
+fn shrink_disagreements(rules: [Rule], edit outcomes: Outcomes, compile: fn(Request) -> Answer) {
+  var with_example = Set<Decision>()
+  for request in smallest_first(outcomes.keys().filter(request => disagrees(outcomes, request))) {
+    if with_example.has(policy.decide(rules, request)) { continue }
+    if shrink(rules, request, edit outcomes, compile) is some(example) {
+      with_example.add(policy.decide(rules, example))
+    }
+  }
+}
+
+// Shrinks each crash and each request with bad bytecode, unless it reduces to another like it.
+fn shrink_failures(rules: [Rule], edit outcomes: Outcomes, compile: fn(Request) -> Answer) {
+  failures = outcomes.keys()
+    .filter(request => { outcomes.get(request) is some(:crashed | :bad_bytecode(_)) })
+
+  for request in smallest_first(failures) { _ = shrink(rules, request, edit outcomes, compile) }
+}
+
+// Tries the requests that a summary needs, to know that its examples are minimal.
+pub fn shrink_for_summary(rules: [Rule], edit outcomes: Outcomes, compile: fn(Request) -> Answer) {
+  // Disagreements go first, since shrinking a crash is likelier to lose the compiler.
+  shrink_disagreements(rules, edit outcomes, compile)
+  shrink_failures(rules, edit outcomes, compile)
 }

@@ -1,5 +1,7 @@
 import ./parser
 import ./request { Hour }
+import ./summary
+import ./summary_model { Planted, minimal_among, outcomes_of, reduces_to, requests_with }
 
 const allowing: Answer = :code([:answer(:allow)])
 const denying: Answer = :code([:answer(:deny)])
@@ -127,4 +129,94 @@ test "whatever the compiler gets wrong, the report is real and minimal" (
   }
 
   expect steps.all(step => step == smallest or planted.get(step) != :wrong)
+}
+
+// Runs a check and shrinks what it found for a summary. It also returns what that shrinking asked.
+fn summarize(
+  rules: [Rule],
+  requests: [Request],
+  compile: fn(Request) -> Answer,
+) -> (Outcomes, List<Request>) {
+  var outcomes = run(rules, requests, compile).outcomes, asked = List<Request>()
+  shrink_for_summary(rules, edit outcomes, request => {
+    asked.push(request)
+    compile(request)
+  })
+
+  (outcomes, asked)
+}
+
+test "for a summary, each line's disagreement is shrunk" {
+  rules = parser.parse("deny role a\ndeny role b")
+  (outcomes, _) = summarize(rules, [full, Request { ..full, role: "b" }], request => {
+    if request.role is not none and is_after(request, 6) { allowing } else { denying }
+  })
+
+  expect summary.entries(rules, outcomes).map(entry => entry.example)
+    == [Request { role: "a", hour: 7 }, Request { role: "b", hour: 7 }]
+}
+
+test "a disagreement isn't shrunk if its line has a smaller example" {
+  (_, asked) = summarize([], [Request { role: "c" }, full], request => {
+    if request.role is none { denying } else { allowing }
+  })
+
+  expect asked.is_empty()
+}
+
+test "many crashes with one cause take one more crash to shrink" {
+  requests = List.filled_by(50, n => Request { role: "r{n}", path: "/p{n}", hour: 23 })
+  (outcomes, asked) = summarize([], requests, request => {
+    if is_after(request, 22) { :crashed } else { denying }
+  })
+
+  expect asked.filter(request => is_after(request, 22)) == [Request { hour: 23 }]
+  expect asked.all(request => reduces_to(requests[0], request))
+  expect summary.entries([], outcomes).map(entry => entry.count) == [51]
+}
+
+test "what's found while a crash is shrunk gets its own entries" {
+  (outcomes, _) = summarize([], [Request { hour: 9 }], request => match request.hour {
+    some(2) => allowing
+    some(4) => :refused
+    some(8..=9) => :crashed
+    else => denying
+  })
+
+  expect summary.entries([], outcomes).map(entry => (entry.count, entry.example))
+    == [(1, Request { hour: 2 }), (2, Request { hour: 8 }), (1, Request { hour: 4 })]
+}
+
+// The answer that gives a request this outcome.
+fn answer_giving(outcome: Outcome, rules: [Rule], request: Request) -> Answer {
+  is_allowed = policy.decide(rules, request).verdict == :allow
+  match outcome {
+    :agreed => if is_allowed { allowing } else { denying }
+    :disagreed => if is_allowed { denying } else { allowing }
+    :crashed => :crashed
+    :bad_bytecode(:jumps_outside) => :refused
+    :bad_bytecode(:runs_off_the_end) => :code([])
+    :bad_bytecode(:endless) => :code([:jump(-1)])
+    :unchecked => :not_asked
+  }
+}
+
+test "whatever a sample leaves out, a summary's examples are minimal" (
+  sampled: Planted,
+  hidden: Planted,
+) {
+  rules = parser.parse(summary_model.small_policy)
+  truth = outcomes_of(hidden + sampled)
+  (outcomes, asked) = summarize(rules, outcomes_of(sampled).keys(), request => {
+    answer_giving(truth.get(request) else :agreed, rules, request)
+  })
+
+  expect Set.of(asked).size == asked.size
+  expect not asked.any(request => outcomes_of(sampled).has(request))
+  for entry in summary.entries(rules, outcomes) {
+    example = entry.example else continue
+    outcome = truth.get(example) else panic("it failed")
+    expect example.reductions().all(part => outcomes.has(part))
+    expect minimal_among(requests_with(truth, outcome)).has(example)
+  }
 }
