@@ -4,8 +4,9 @@ import system
 import ./bytecode { Fault }
 import ./cross_check { Findings, Outcome, Outcomes, size_of }
 import ./generator { Coverage }
-import ./policy { Rule }
+import ./policy { Decision, Rule }
 import ./request { Request, Verdict }
+import ./summary { Cause, Entry }
 
 // JSON alone would let through some control characters, and the marks that reorder text.
 fn quote(text: Str) -> Text { "{system.unquoted_line(json.quote(text))}" }
@@ -45,25 +46,59 @@ fn failures(outcomes: Outcomes) -> Text {
   text
 }
 
+fn reason_for(decision: Decision) -> Text {
+  if decision.line_number is some(number) { "line {number}" } else { "no rule matches" }
+}
+
+fn outcomes_of_reductions(example: Request, outcomes: Outcomes) -> List<Outcome> {
+  example.reductions().map(part => outcomes.get(part) else panic("every reduction was tried"))
+}
+
+// A line to follow a disagreement, if any of its reductions got no verdict.
+fn undecided_notice(example: Request, outcomes: Outcomes) -> Text {
+  smaller = outcomes_of_reductions(example, outcomes)
+  undecided = smaller.count(outcome => not has_verdict(outcome))
+  if undecided == 0 { return "" }
+  "  no smaller form of it disagrees, but {undecided} of {smaller.size} got no verdict\n"
+}
+
+// A line to follow a crash or bad bytecode, if the compiler was lost before all of its reductions
+// were tried.
+fn unchecked_notice(example: Request, outcomes: Outcomes) -> Text {
+  smaller = outcomes_of_reductions(example, outcomes)
+  unchecked = smaller.count(outcome => outcome is :unchecked)
+  if unchecked == 0 { return "" }
+  "  {unchecked} of {smaller.size} smaller forms went unchecked\n"
+}
+
 fn disagreement(rules: [Rule], smallest: Request, outcomes: Outcomes) -> Text {
   decision = policy.decide(rules, smallest)
-  reason = if decision.line_number is some(number) { "line {number}" } else { "no rule matches" }
   var text = "smallest disagreement: {describe(smallest)}\n"
-  text.add("  the rules say {decision.verdict} ({reason}), ")
+  text.add("  the rules say {decision.verdict} ({reason_for(decision)}), ")
   text.add("but the bytecode says {opposite(decision.verdict)}\n")
+  text + undecided_notice(smallest, outcomes)
+}
 
-  reductions = smallest.reductions()
-  undecided = reductions.count(part => {
-    not has_verdict(outcomes.get(part) else panic("every reduction was tried"))
-  })
+fn heading(cause: Cause) -> Text {
+  match cause {
+    :disagreed(decision) => match decision.verdict {
+      :deny => "wrongly allowed ({reason_for(decision)})"
+      :allow => "wrongly denied ({reason_for(decision)})"
+    }
+    :crashed(_) => "crashed"
+    :bad_bytecode(fault, _) => "bad bytecode ({explain(fault)})"
+  }
+}
 
-  if undecided > 0 {
-    text.add(
-      "  no smaller form of it disagrees, but {undecided} of {reductions.size} got no verdict\n"
-    )
+fn entry_text(entry: Entry, outcomes: Outcomes) -> Text {
+  title = "{heading(entry.cause)}: {entry.count.with_noun("request", "requests")}\n"
+  example = entry.example else return title + "  each shrinks to a disagreement in another entry\n"
+  notice = match entry.cause {
+    :disagreed(_) => undecided_notice(example, outcomes)
+    :crashed(_) | :bad_bytecode(_, _) => unchecked_notice(example, outcomes)
   }
 
-  text
+  "{title}  smallest: {describe(example)}\n{notice}"
 }
 
 fn totals(outcomes: Outcomes) -> Text {
@@ -91,15 +126,29 @@ fn sample_notice(coverage: Coverage) -> Text {
     + "combinations; --requests {all} tries them all\n"
 }
 
+// Ends a report with its totals, and with the line about a sample if it was one.
+fn with_ending(take body: Text, outcomes: Outcomes, coverage: Coverage) -> Text {
+  var report = body
+  report.add(totals(outcomes))
+  if coverage.is_sample() { report.add(sample_notice(coverage)) }
+  report
+}
+
 pub fn text(rules: [Rule], findings: Findings, coverage: Coverage) -> Text {
   claim result.ends_with(" tries them all\n") == coverage.is_sample()
 
-  var report = failures(findings.outcomes)
+  var body = failures(findings.outcomes)
   if findings.smallest is some(smallest) {
-    report.add(disagreement(rules, smallest, findings.outcomes))
+    body.add(disagreement(rules, smallest, findings.outcomes))
   }
 
-  report.add(totals(findings.outcomes))
-  if coverage.is_sample() { report.add(sample_notice(coverage)) }
-  report
+  with_ending(body, findings.outcomes, coverage)
+}
+
+// The outcomes have to have been through `cross_check.shrink_for_summary`.
+pub fn summary_text(rules: [Rule], outcomes: Outcomes, coverage: Coverage) -> Text {
+  claim result.ends_with(" tries them all\n") == coverage.is_sample()
+
+  body = summary.entries(rules, outcomes).map(entry => entry_text(entry, outcomes)).join("")
+  with_ending(body, outcomes, coverage)
 }

@@ -146,3 +146,73 @@ test "whatever the compiler replies, a sample adds one line, after the totals" (
 expect sample_notice(Coverage { generated: 1_000, combinations: 12_345_678_901 })
   == "this was a sample of 1,000 out of 12,345,678,901 combinations; "
     + "--requests 12345678901 tries them all\n"
+
+fn summary_of(source: Str, requests: [Request], compile: fn(Request) -> Answer) -> List<Text> {
+  rules = parser.parse(source)
+  coverage = Coverage { generated: requests.size, combinations: requests.size }
+  var outcomes = cross_check.run(rules, requests, compile).outcomes
+  cross_check.shrink_for_summary(rules, edit outcomes, compile)
+  summary_text(rules, outcomes, coverage).lines().map(line => "{line}")
+}
+
+test "a summary has an entry of each kind, in order" {
+  requests = List.filled_by(7, hour => Request { hour })
+  lines = summary_of("allow hours 4-5\ndeny hours 6-7", requests, request => match request.hour {
+    some(0) => :code([])
+    some(1) => :refused
+    some(2) => :code([:jump(-1)])
+    some(3) => :crashed
+    some(5..=6) => :code([:answer(:allow)])
+    else => :code([:answer(:deny)])
+  })
+
+  expect lines == [
+    "wrongly allowed (line 2): 1 request",
+    "  each shrinks to a disagreement in another entry",
+    "wrongly allowed (no rule matches): 1 request",
+    "  each shrinks to a disagreement in another entry",
+    "wrongly denied (line 1): 1 request",
+    "  smallest: hour=4",
+    "  no smaller form of it disagrees, but 4 of 5 got no verdict",
+    "crashed: 1 request",
+    "  smallest: hour=3",
+    "bad bytecode (it runs off its end): 1 request",
+    "  smallest: hour=0",
+    "bad bytecode (a jump leaves the program): 1 request",
+    "  smallest: hour=1",
+    "bad bytecode (it would loop forever): 1 request",
+    "  smallest: hour=2",
+    "8 requests: 1 agreed, 3 disagreed, 1 crashed, 3 got bad bytecode",
+  ]
+}
+
+test "an entry's count has commas, and its line number has none" {
+  requests = List.filled_by(1_200, n => Request { role: "r{n}" })
+  expect summary_of("\n".repeat(1_000) + "deny", requests, _ => :code([:answer(:allow)]))[..2]
+    == ["wrongly allowed (line 1001): 1,201 requests", "  smallest: (no fields)"]
+}
+
+test "if the compiler is lost, a summary says how much of each example went unchecked" {
+  requests = [Request {}, Request { hour: 1 }, Request { hour: 2 }, Request { role: "a", hour: 3 }]
+  lines = summary_of("", requests, request => match (request.role, request.hour) {
+    (none, none) => :code([:answer(:deny)])
+    (none, some(1)) => :code([:answer(:allow)])
+    (none, some(2)) => :refused
+    (some(_), some(3)) => :crashed
+    else => :not_asked
+  })
+
+  expect lines == [
+    "wrongly allowed (no rule matches): 1 request",
+    "  smallest: hour=1",
+    "  no smaller form of it disagrees, but 1 of 2 got no verdict",
+    "crashed: 1 request",
+    `  smallest: role="a" hour=3`,
+    "  6 of 9 smaller forms went unchecked",
+    "bad bytecode (a jump leaves the program): 1 request",
+    "  smallest: hour=2",
+    "  1 of 3 smaller forms went unchecked",
+    "10 requests: 1 agreed, 1 disagreed, 1 crashed, 1 got bad bytecode, "
+      + "6 unchecked because the compiler couldn't be rebuilt",
+  ]
+}
