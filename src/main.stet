@@ -1,4 +1,4 @@
-// crosscheck POLICY [--requests N] [--seed N] [--timeout SECONDS]
+// crosscheck POLICY [--requests N] [--seed N] [--timeout SECONDS] [--summary]
 import cli
 import io
 import system
@@ -14,6 +14,7 @@ data Options {
   requests: generator.Count = 10_000,  // generate at most this many requests
   seed: Int = 0,  // choose other requests, if there are too many to try them all
   timeout: compiler.Seconds = 60,  // count a request or a load that takes longer as a crash
+  summary: Bool,  // print an entry for each fault, with a count and its smallest example
 }
 
 Options is cli.Cli {
@@ -59,10 +60,16 @@ fn run(options: Options) -> Bool {
   }
 
   requests = generator.requests_for(rules, options.requests, options.seed)
-  findings = cross_check.run(rules, requests, request => older.ask(request))
-  io.write_stdout(report.text(rules, findings, generator.coverage_of(rules, requests))) catch e {
-    fail Failure.write_failed("the report is incomplete: {e}")
+  coverage = generator.coverage_of(rules, requests)
+  var findings = cross_check.run(rules, requests, request => older.ask(request))
+  text = if options.summary {
+    cross_check.shrink_for_summary(rules, edit findings.outcomes, request => older.ask(request))
+    report.summary_text(rules, findings.outcomes, coverage)
+  } else {
+    report.text(rules, findings, coverage)
   }
+
+  io.write_stdout(text) catch e { fail Failure.write_failed("the report is incomplete: {e}") }
 
   findings.outcomes.all((_, outcome) => outcome is :agreed)
 }

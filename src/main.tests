@@ -175,3 +175,49 @@ test "a report that can't be written ends with 3" with scenarios {
     expect process.wait_for_exit(1m) == 3
   })
 }
+
+test "a summary shows the rule that wrongly lets people in, as well as a wrongful denial"
+    with scenarios {
+  source = "allow role auditor path /records/ hours 9-17\ndeny  path /records/medical/\n"
+    + "deny  role zed,amy path /billing/\nallow path /billing/invoices/ hours 8-18\n"
+  with_policy(source, () => {
+    expect run_command("policy --summary") == CommandResult {
+      exit_code: 1,
+      stdout: """
+        wrongly allowed (line 3): 40 requests
+          smallest: role="amy" path="/billing/invoices/" hour=8
+        wrongly denied (line 1): 16 requests
+          smallest: role="auditor" path="/records/medical/" hour=9
+        9,350 requests: 9,294 agreed, 56 disagreed, 0 crashed, 0 got bad bytecode
+
+        """,
+    }
+  })
+}
+
+test "an entry stays if each of its requests shrinks to another entry" with scenarios {
+  source = "deny  path /a/ hours 9-17\nallow path /a/b/ hours 9-17\n"
+    + "allow path /a/ hours 0-5\ndeny  path /a/b/ hours 0-5\n"
+  with_policy(source, () => {
+    expect run_command("policy --summary") == CommandResult {
+      exit_code: 1,
+      stdout: """
+        wrongly allowed (line 1): 32 requests
+          each shrinks to a disagreement in another entry
+        wrongly denied (line 3): 20 requests
+          smallest: path="/a/b/" hour=0
+        600 requests: 548 agreed, 52 disagreed, 0 crashed, 0 got bad bytecode
+
+        """,
+    }
+  })
+}
+
+test "a summary of a run that finds nothing has no entries, and ends with 0" with scenarios {
+  with_policy(office, () => {
+    expect run_command("policy --summary -n 50") == CommandResult {
+      stdout: "50 requests: 50 agreed, 0 disagreed, 0 crashed, 0 got bad bytecode\n"
+        + "this was a sample of 50 out of 7,225 combinations; --requests 7225 tries them all\n",
+    }
+  })
+}

@@ -1,0 +1,70 @@
+#!/bin/sh
+# Runs the built program, $PROGRAM, with --summary, against the real compiler.
+set -eu
+
+# Summarizes the file `policy`, which has to end with 1 and print just what's on standard input.
+expect_summary() {
+  code=0
+  "$PROGRAM" policy --summary "$@" > out 2> err || code=$?
+  [ "$code" = 1 ] || { echo "expected exit code 1, but got $code"; tail err; exit 1; }
+  diff - out
+}
+
+# roles NAME COUNT
+roles() { yes "$1" | head -n "$2" | paste -s -d , -; }
+
+echo 'allow hours 22-6' > policy
+expect_summary <<'END'
+crashed: 4 requests
+  smallest: hour=23
+100 requests: 96 agreed, 0 disagreed, 4 crashed, 0 got bad bytecode
+END
+
+printf 'allow path /wards/ hours 20-7\ndeny  path /wards/icu/\n' > policy
+expect_summary <<'END'
+wrongly denied (line 1): 40 requests
+  smallest: path="/wards/icu/" hour=0
+crashed: 24 requests
+  smallest: hour=23
+600 requests: 536 agreed, 40 disagreed, 24 crashed, 0 got bad bytecode
+END
+
+# The rest have rules with so many roles that their jumps wrap around.
+cat > policy <<END
+allow role $(roles a 128) hours 0-2
+allow path /d/ hours 9-17
+deny  path /d/e/
+END
+expect_summary <<'END'
+wrongly denied (line 2): 96 requests
+  smallest: path="/d/e/" hour=9
+  no smaller form of it disagrees, but 6 of 21 got no verdict
+bad bytecode (a jump leaves the program): 216 requests
+  smallest: (no fields)
+1,800 requests: 1,488 agreed, 96 disagreed, 0 crashed, 216 got bad bytecode
+END
+
+cat > policy <<END
+deny role $(roles x 127)
+allow role c,b,$(roles a 127)
+END
+expect_summary <<'END'
+bad bytecode (it would loop forever): 50 requests
+  smallest: role="b"
+bad bytecode (it would loop forever): 50 requests
+  smallest: role="c"
+900 requests: 800 agreed, 0 disagreed, 0 crashed, 100 got bad bytecode
+END
+
+cat > policy <<END
+allow role x
+deny role $(roles y 124)
+deny role b,$(roles a 127) path /p/
+END
+expect_summary <<'END'
+wrongly allowed (line 3): 50 requests
+  each shrinks to a disagreement in another entry
+wrongly allowed (no rule matches): 125 requests
+  smallest: role="b"
+3,150 requests: 2,975 agreed, 175 disagreed, 0 crashed, 0 got bad bytecode
+END
