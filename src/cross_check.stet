@@ -3,7 +3,7 @@
 import ./bytecode { Fault }
 import ./compiler { Answer }
 import ./policy { Decision, Rule }
-import ./request { Request, is_reduction, is_smaller }
+import ./request { Hour, Request, is_reduction, is_smaller }
 
 pub type Outcome = agreed | disagreed | crashed | bad_bytecode(Fault) | unchecked
 
@@ -154,19 +154,19 @@ fn smallest_first(requests: [Request]) -> List<Request> {
   requests.sorted_by(request => order_of(request))
 }
 
-// Tries the request's reductions until one has its outcome, and returns that one, or else the
-// request. It tries nothing, and returns none, if such a reduction is known already.
+// Tries these reductions of the request until one has its outcome, and returns that one, or else
+// the request.
 //
-// The smallest go first. So whatever this finds, of any kind, has had its own reductions tried, and
-// shrinking a crash costs at most one more crash.
+// The smallest go first. So if it's given them all, whatever it finds, of any kind, has had its own
+// reductions tried, and shrinking a crash costs at most one more crash.
 fn shrink(
   rules: [Rule],
   request: Request,
+  reductions: [Request],
   edit outcomes: Outcomes,
   compile: fn(Request) -> Answer,
-) -> Request? {
-  if not is_minimal(outcomes, request) { return none }
-  for part in smallest_first(request.reductions()) {
+) -> Request {
+  for part in smallest_first(reductions) {
     try_each(rules, [part], edit outcomes, compile)
     if outcomes.get(part) == outcomes.get(request) { return part }
   }
@@ -174,13 +174,48 @@ fn shrink(
   request
 }
 
+// For each of the rules' decisions, the smallest disagreement that's known to be minimal.
+type Examples = Map<Decision, Request>
+
+fn could_be_example(
+  rules: [Rule],
+  request: Request,
+  examples: Examples,
+  outcomes: Outcomes,
+) -> Bool {
+  if examples.get(policy.decide(rules, request)) is some(example) {
+    if order_of(example) <= order_of(request) { return false }
+  }
+
+  is_minimal(outcomes, request)
+}
+
+data Shape { has_role: Bool, has_path: Bool, hour: Hour? }
+
+fn shape_of(request: Request) -> Shape {
+  Shape {
+    has_role: request.role is not none,
+    has_path: request.path is not none,
+    hour: request.hour,
+  }
+}
+
 // Finds a minimal example for each line that decides a disagreement, if it has one.
 fn shrink_disagreements(rules: [Rule], edit outcomes: Outcomes, compile: fn(Request) -> Answer) {
-  var with_example = Set<Decision>()
+  var examples = Examples(), shapes = Set<Shape>()
   for request in smallest_first(outcomes.keys().filter(request => disagrees(outcomes, request))) {
-    if with_example.has(policy.decide(rules, request)) { continue }
-    if shrink(rules, request, edit outcomes, compile) is some(example) {
-      with_example.add(policy.decide(rules, example))
+    if not could_be_example(rules, request, examples, outcomes) { continue }
+
+    // If a line has no example, each of its thousands of requests has to be shrunk. They tend to
+    // shrink alike, so trying the shapes that earlier ones ended in saves dozens of tries for each.
+    guesses = request.reductions().filter(part => shapes.has(shape_of(part)))
+    start = shrink(rules, request, guesses, edit outcomes, compile)
+    if not could_be_example(rules, start, examples, outcomes) { continue }
+
+    minimal = shrink(rules, start, start.reductions(), edit outcomes, compile)
+    shapes.add(shape_of(minimal))
+    if could_be_example(rules, minimal, examples, outcomes) {
+      examples[policy.decide(rules, minimal)] = minimal
     }
   }
 }
@@ -190,7 +225,11 @@ fn shrink_failures(rules: [Rule], edit outcomes: Outcomes, compile: fn(Request) 
   failures = outcomes.keys()
     .filter(request => { outcomes.get(request) is some(:crashed | :bad_bytecode(_)) })
 
-  for request in smallest_first(failures) { _ = shrink(rules, request, edit outcomes, compile) }
+  for request in smallest_first(failures) {
+    if is_minimal(outcomes, request) {
+      _ = shrink(rules, request, request.reductions(), edit outcomes, compile)
+    }
+  }
 }
 
 // Tries the requests that a summary needs, to know that its examples are minimal.

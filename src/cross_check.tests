@@ -1,5 +1,4 @@
 import ./parser
-import ./request { Hour }
 import ./summary
 import ./summary_model { Planted, minimal_among, outcomes_of, reduces_to, requests_with }
 
@@ -162,6 +161,29 @@ test "a disagreement isn't shrunk if its line has a smaller example" {
   })
 
   expect asked.is_empty()
+}
+
+test "requests that all shrink to another line take about one more try each" {
+  rules = parser.parse("deny hours 20-24")
+  requests = List.filled_by(200, n => Request { role: "r{n}", path: "/p{n}", hour: 21 })
+  (outcomes, asked) = summarize(rules, requests, request => {
+    if request.path is not none and is_after(request, 14) { allowing } else { denying }
+  })
+
+  expect asked.size <= requests.size
+  expect summary.entries(rules, outcomes).map(entry => entry.example)
+    == [none, Request { path: "/p0", hour: 15 }]
+}
+
+test "a guess at what a disagreement shrinks to is shrunk too, if it could be an example" {
+  rules = parser.parse("deny role b\ndeny path /q")
+  requests = [Request { path: "/p", hour: 5 }, Request { role: "b", path: "/q", hour: 9 }]
+  (outcomes, _) = summarize(rules, requests, request => {
+    if request == requests[0] or request.path == "/q" { allowing } else { denying }
+  })
+
+  expect summary.entries(rules, outcomes).map(entry => entry.example)
+    == [none, Request { path: "/q" }, requests[0]]
 }
 
 test "many crashes with one cause take one more crash to shrink" {
