@@ -38,3 +38,23 @@ crash
 99 requests: 0 agreed, 0 disagreed, 1 crashed, 0 got bad bytecode, 98 unchecked because the compiler couldn't be rebuilt
 this was a sample of 99 out of 100 combinations; --requests 100 tries them all
 END
+
+# A summary leaves the unchecked requests out of its entries.
+options='--summary'
+check 'segfault()' None 'throw()'
+expect 1 'killed by signal 11' <<'END'
+crashed: 1 request
+  smallest: hour=3
+100 requests: 4 agreed, 0 disagreed, 1 crashed, 0 got bad bytecode, 95 unchecked because the compiler couldn't be rebuilt
+END
+
+# In a sample, it says that the compiler was lost before the example could be shrunk.
+options='--summary --requests 1'
+check None 'setattr(Compiler, "compile", lambda *_: segfault())' 'throw()'
+expect 1 'killed by signal 11' <<'END'
+crashed: 1 request
+  smallest: role="" hour=9
+  21 of 21 smaller forms went unchecked
+22 requests: 0 agreed, 0 disagreed, 1 crashed, 0 got bad bytecode, 21 unchecked because the compiler couldn't be rebuilt
+this was a sample of 1 out of 100 combinations; --requests 100 tries them all
+END

@@ -5,7 +5,7 @@ set -eu
 # Summarizes the file `policy`, which has to end with 1 and print just what's on standard input.
 expect_summary() {
   code=0
-  "$PROGRAM" policy --summary "$@" > out 2> err || code=$?
+  "$PROGRAM" policy --summary > out 2> err || code=$?
   [ "$code" = 1 ] || { echo "expected exit code 1, but got $code"; tail err; exit 1; }
   diff - out
 }
@@ -68,3 +68,14 @@ wrongly allowed (no rule matches): 125 requests
   smallest: role="b"
 3,150 requests: 2,975 agreed, 175 disagreed, 0 crashed, 0 got bad bytecode
 END
+
+# In a sample, the crashes that have one cause are shrunk to it by crashing just once more.
+echo 'allow role nurse,porter path /wards/ hours 20-7' > policy
+sampled=$("$PROGRAM" policy -n 400 2> err | grep -c '^crash: ')
+[ "$sampled" -gt 1 ]
+"$PROGRAM" policy -n 400 --summary 2> err | sed '3,$d' > out
+diff - out <<END
+crashed: $((sampled + 1)) requests
+  smallest: hour=23
+END
+[ "$(grep -c IndexError err)" = $((sampled + 1)) ]
