@@ -3,7 +3,7 @@
 import ./bytecode { Fault }
 import ./compiler { Answer }
 import ./policy { Decision, Rule }
-import ./request { Hour, Request, is_reduction, is_smaller }
+import ./request { Hour, Request, comes_before, is_reduction, is_smaller }
 
 pub type Outcome = agreed | disagreed | crashed | bad_bytecode(Fault) | unchecked
 
@@ -54,8 +54,35 @@ pub fn order_of(request: Request) -> ((Int, Int, Int), (Bool, Text), (Bool, Text
 
 fn absent_first(field: Text?) -> (Bool, Text) { (field is not none, field else "") }
 
+pub proof fn order_of_is_the_summarys_order(a: Request, b: Request) {
+  claim (order_of(a) < order_of(b)) == comes_before(a, b)
+  claim (order_of(a) == order_of(b)) == (a == b)
+  claim if is_reduction(a, b) { order_of(a) < order_of(b) }
+}
+
+pub fn smallest_first(requests: [Request]) -> List<Request> {
+  claim every request: Request { result.has(request) == requests.has(request) }
+  claim every at, request in result {
+    every earlier in 0..at { not comes_before(request, result[earlier]) }
+  }
+
+  requests.sorted_by(request => order_of(request))
+}
+
+pub spec fn has_failed(outcomes: Outcomes, request: Request) -> Bool {
+  outcomes.get(request) is some(:disagreed | :crashed | :bad_bytecode(_))
+}
+
+pub spec fn has_alike_reduction(outcomes: Outcomes, request: Request) -> Bool {
+  any part: Request {
+    is_reduction(part, request) and outcomes.get(part) == outcomes.get(request)
+  }
+}
+
 // Says whether no reduction of the request is known to have the same outcome.
 pub fn is_minimal(outcomes: Outcomes, request: Request) -> Bool {
+  claim result == not has_alike_reduction(outcomes, request)
+
   outcome = outcomes.get(request)
   not request.reductions().any(part => outcomes.get(part) == outcome)
 }
@@ -150,10 +177,6 @@ pub fn run(rules: [Rule], requests: [Request], compile: fn(Request) -> Answer) -
   Findings { outcomes, smallest }
 }
 
-fn smallest_first(requests: [Request]) -> List<Request> {
-  requests.sorted_by(request => order_of(request))
-}
-
 // Tries these reductions of the request until one has its outcome, and returns that one, or else
 // the request.
 //
@@ -232,9 +255,16 @@ fn shrink_failures(rules: [Rule], edit outcomes: Outcomes, compile: fn(Request) 
   }
 }
 
-// Tries the requests that a summary needs, to know that its examples are minimal.
-pub fn shrink_for_summary(rules: [Rule], edit outcomes: Outcomes, compile: fn(Request) -> Answer) {
+// Adds the outcomes that a summary needs, to know that its examples are minimal.
+pub fn shrink_for_summary(
+  rules: [Rule],
+  take found: Outcomes,
+  compile: fn(Request) -> Answer,
+) -> Outcomes {
+  var outcomes = found
+
   // Disagreements go first, since shrinking a crash is likelier to lose the compiler.
   shrink_disagreements(rules, edit outcomes, compile)
   shrink_failures(rules, edit outcomes, compile)
+  outcomes
 }

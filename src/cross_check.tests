@@ -136,8 +136,8 @@ fn summarize(
   requests: [Request],
   compile: fn(Request) -> Answer,
 ) -> (Outcomes, List<Request>) {
-  var outcomes = run(rules, requests, compile).outcomes, asked = List<Request>()
-  shrink_for_summary(rules, edit outcomes, request => {
+  var asked = List<Request>()
+  outcomes = shrink_for_summary(rules, run(rules, requests, compile).outcomes, request => {
     asked.push(request)
     compile(request)
   })

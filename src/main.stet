@@ -43,10 +43,27 @@ fn run(options: Options) -> Bool {
   }
 
   // What's printed is the report on this run, and only a run with no finding at all passes.
-  claim if succeeds {
+  claim if succeeds and not options.summary {
     any cross_check.run(rules, requests, _) returned findings {
       io.printed() == report.text(rules, findings, generator.coverage_of(rules, requests)).bytes
         and result == every _, outcome in findings.outcomes { outcome == :agreed }
+    }
+  }
+
+  claim if succeeds and options.summary {
+    any cross_check.shrink_for_summary(rules, _, _) returned outcomes {
+      any cross_check.run(given, requests, _) returned _ {
+        given == rules
+          and io.printed()
+            == report.summary_text(rules, outcomes, generator.coverage_of(rules, requests)).bytes
+          and result == every _, outcome in outcomes { outcome == :agreed }
+      }
+    }
+  }
+
+  claim before cross_check.shrink_for_summary(rules, outcomes, _) {
+    any cross_check.run(given, _, _) returned findings {
+      given == rules and findings.outcomes == outcomes
     }
   }
 
@@ -63,7 +80,8 @@ fn run(options: Options) -> Bool {
   coverage = generator.coverage_of(rules, requests)
   var findings = cross_check.run(rules, requests, request => older.ask(request))
   text = if options.summary {
-    cross_check.shrink_for_summary(rules, edit findings.outcomes, request => older.ask(request))
+    findings.outcomes =
+      cross_check.shrink_for_summary(rules, findings.outcomes, request => older.ask(request))
     report.summary_text(rules, findings.outcomes, coverage)
   } else {
     report.text(rules, findings, coverage)

@@ -145,7 +145,7 @@ pub fn text(rules: [Rule], findings: Findings, coverage: Coverage) -> Text {
   with_ending(body, findings.outcomes, coverage)
 }
 
-// The outcomes have to have been through `cross_check.shrink_for_summary`.
+// The outcomes have to come from `cross_check.shrink_for_summary`.
 pub fn summary_text(rules: [Rule], outcomes: Outcomes, coverage: Coverage) -> Text {
   claim result.ends_with(" tries them all\n") == coverage.is_sample()
 

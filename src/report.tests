@@ -150,8 +150,8 @@ expect sample_notice(Coverage { generated: 1_000, combinations: 12_345_678_901 }
 fn summary_of(source: Str, requests: [Request], compile: fn(Request) -> Answer) -> List<Text> {
   rules = parser.parse(source)
   coverage = Coverage { generated: requests.size, combinations: requests.size }
-  var outcomes = cross_check.run(rules, requests, compile).outcomes
-  cross_check.shrink_for_summary(rules, edit outcomes, compile)
+  findings = cross_check.run(rules, requests, compile)
+  outcomes = cross_check.shrink_for_summary(rules, findings.outcomes, compile)
   summary_text(rules, outcomes, coverage).lines().map(line => "{line}")
 }
 

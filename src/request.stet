@@ -25,6 +25,16 @@ pub spec fn is_smaller(a: Request, b: Request) -> Bool {
     < (field_count(b), b.hour else 0, b.path?.size else 0, b.role?.size else 0)
 }
 
+spec fn sorts_before(a: Text?, b: Text?) -> Bool {
+  b is some(later) and (if a is some(earlier) { earlier < later })
+}
+
+// A summary's order, in which a tie goes by the path and then the role, with an absent field first.
+pub spec fn comes_before(a: Request, b: Request) -> Bool {
+  if is_smaller(a, b) or is_smaller(b, a) { return is_smaller(a, b) }
+  if a.path != b.path { sorts_before(a.path, b.path) } else { sorts_before(a.role, b.role) }
+}
+
 // What's left of `whole` after dropping some of its fields, moving its hour toward zero, or both.
 pub spec fn is_reduction(part: Request, whole: Request) -> Bool {
   part != whole
