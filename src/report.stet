@@ -145,8 +145,8 @@ pub fn text(rules: [Rule], findings: Findings, coverage: Coverage) -> Text {
   with_ending(body, findings.outcomes, coverage)
 }
 
-// The outcomes have to come from `cross_check.shrink_for_summary`.
 pub fn summary_text(rules: [Rule], outcomes: Outcomes, coverage: Coverage) -> Text {
+  proved require cross_check.is_shrunk(rules, outcomes)
   claim result.ends_with(" tries them all\n") == coverage.is_sample()
 
   body = summary.entries(rules, outcomes).map(entry => entry_text(entry, outcomes)).join("")

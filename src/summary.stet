@@ -118,6 +118,15 @@ fn Cause.place(self) -> (Section, Int, Request) {
 pub fn entries(rules: [Rule], outcomes: Outcomes) -> List<Entry> {
   claim every entry in result { is_right(rules, outcomes, entry) }
 
+  // After shrinking, no example passes for minimal because a reduction was left out.
+  claim if cross_check.is_shrunk(rules, outcomes) {
+    every entry in result {
+      if entry.example is some(example) { cross_check.has_every_reduction(outcomes, example) }
+    }
+  } by {
+    examples_are_shrunk(rules, outcomes, result)
+  }
+
   // Each request that failed is counted in exactly one entry.
   claim every request, _ in outcomes {
     if cause_of(rules, outcomes, request) is some(cause) {

@@ -48,3 +48,11 @@ proof fn group_makes_its_entry(
     prove every request in requests { request == example or has_alike_reduction(outcomes, request) }
   }
 }
+
+proof fn examples_are_shrunk(rules: [Rule], outcomes: Outcomes, found: [Entry]) {
+  require cross_check.is_shrunk(rules, outcomes),
+    every entry in found { is_right(rules, outcomes, entry) }
+  claim every entry in found {
+    if entry.example is some(example) { cross_check.has_every_reduction(outcomes, example) }
+  }
+}
