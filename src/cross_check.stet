@@ -346,7 +346,6 @@ fn shrink_disagreement(
     }
   }
 
-  proof settled_unless_it_could_be_example(rules, request, examples, outcomes)
   if not could_be_example(rules, request, examples, outcomes) { return }
 
   // If a line has no example, each of its thousands of requests has to be shrunk. They tend to
@@ -357,15 +356,12 @@ fn shrink_disagreement(
     if disagrees(outcomes, part) { (old outcomes).has(part) or part == start }
   }
 
-  prove start == request or is_settled(rules, outcomes, request)
-  proof examples_stay(rules, old outcomes, outcomes, examples)
   proof settled_unless_it_could_be_example(rules, start, examples, outcomes)
   if not could_be_example(rules, start, examples, outcomes) { return }
 
   spec guessed = outcomes
   minimal = minimize(rules, start, edit outcomes, compile)
   proof examples_stay(rules, guessed, outcomes, examples)
-  proof stays_settled(rules, guessed, outcomes)
   shapes.add(shape_of(minimal))
   if could_be_example(rules, minimal, examples, outcomes) {
     examples[policy.decide(rules, minimal)] = minimal
@@ -383,6 +379,8 @@ fn shrink_disagreements(rules: [Rule], edit outcomes: Outcomes, compile: fn(Requ
   ascending = smallest_first(outcomes.keys().filter(request => disagrees(outcomes, request)))
   for at, request in ascending {
     invariant adds_answers(rules, old outcomes, outcomes)
+
+    // An example stays minimal whatever is tried later, since its reductions all have outcomes.
     invariant are_examples(rules, outcomes, examples)
     invariant every other: Request {
       if disagrees(outcomes, other) {

@@ -40,10 +40,7 @@ proof fn group_makes_its_entry(
     requests.has(request) == (cause_of(rules, outcomes, request) == cause)
   }
 
-  prove cause_of(rules, outcomes, requests[0]) == cause
-
   if cause is :crashed(example) | :bad_bytecode(_, example) {
-    prove not has_alike_reduction(outcomes, example)
     prove cause_of(rules, outcomes, example) == cause
     prove every request in requests { request == example or has_alike_reduction(outcomes, request) }
   }
