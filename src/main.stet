@@ -61,6 +61,7 @@ fn run(options: Options) -> Bool {
     }
   }
 
+  // A summary starts from all that the check found.
   claim before cross_check.shrink_for_summary(rules, outcomes, _) {
     any cross_check.run(given, _, _) returned findings {
       given == rules and findings.outcomes == outcomes
