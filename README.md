@@ -31,6 +31,24 @@ A request or a load of the policy that takes over 60 seconds counts as a crash. 
 
 The cause of each crash goes to standard error. If the compiler can't be rebuilt, the report has what was found until then, and counts the other requests as unchecked. The exit code is 0 if every request agreed, 1 if any didn't, 2 for a bad policy or command line or a compiler that won't start, and 3 if the report couldn't be written.
 
+## Summaries
+The plain report lists every crash, and shows only one disagreement. `--summary` prints an entry for each fault in their place:
+
+    $ tmp/main examples/hospital.policy --summary 2> crashes.log
+    wrongly allowed (line 4): 20 requests
+      smallest: role="contractor" path="/billing/invoices/" hour=8
+    wrongly denied (line 2): 16 requests
+      smallest: role="auditor" path="/records/psych/" hour=9
+    crashed: 264 requests
+      smallest: hour=23
+    6,600 requests: 6,300 agreed, 36 disagreed, 264 crashed, 0 got bad bytecode
+
+A disagreement goes under the line that should have decided it. Its entry's example is the smallest that stops disagreeing if you drop any fields or lower its hour. If there's none, the entry says `each shrinks to a disagreement in another entry`. A crash or bad bytecode goes under the smallest example of its kind that it reduces to in that way.
+
+**An entry's count is of the requests tried,** so it doesn't say how often real requests would meet the fault. **One defect in the compiler can give several entries.** Above, the first two come from the same one.
+
+In a sample, a summary tries more requests to shrink its examples, and they count in the entries and the totals. With 1,000 rules and a few faults, we measured up to a quarter more time than the plain report, and usually under a tenth. If the compiler is lost, what was found is still summarized, and an example says how many of its smaller forms went unchecked or got no verdict.
+
 ## Policies
     allow role admin
     deny  path /payroll/
@@ -59,12 +77,13 @@ It's legacy/policyc.py, and src/bytecode.stet defines its bytecode. It has three
 - **The policy file.** It's read once, and the direct reading and the compiler start from that same text. A policy that's accepted has one rule for each line that isn't blank or a comment, in order, and no comment in it has a form feed, a vertical tab, U+0085, U+2028 or U+2029, which could hide a rule. No role or path in it is empty, has whitespace or begins with `#`, and each path begins with `/`. That a rule means what its line says, that a CR in the middle of a line is refused, and that a sound policy is accepted, are only tested.
 - **The interpreter.** It refuses exactly the programs with a jump that leaves the program. Any other program ends just as it would with no limit on its steps: with the same verdict, or by running off its end. It's called endless exactly when it would never end. The interpreter itself always ends, and never panics. What the instructions mean is defined by `is_met`, `position` and `ending_after` in src/bytecode.stet.
 - **The comparison.** Each generated request gets one outcome, which comes from the answer for that request, and none is asked twice. It's a disagreement exactly when the interpreter gives a verdict that isn't the rules', so a crash is never one. Getting that answer from Python is only tested.
-- **The search.** It picks a disagreement whenever it met one, and none that it met is smaller, by the order in NOTES.md. Every way of dropping that request's fields and lowering its hour has an outcome too, and none is a disagreement. They agreed, unless they crashed, got bad bytecode or came after the compiler was lost.
-- **Samples.** A report ends with the line about a sample exactly when there are more combinations than `--requests`, and the sample then has `--requests` requests. If it has no such line, every combination was generated. Which values go into the combinations, that none is counted twice, and the numbers in that line are only tested.
+- **The search.** For the plain report, it picks a disagreement whenever it met one, and none that it met is smaller, by the order in NOTES.md. Every way of dropping that request's fields and lowering its hour has an outcome too, and none is a disagreement. They agreed, unless they crashed, got bad bytecode or came after the compiler was lost.
+- **Summaries.** Every request that disagreed, crashed or got bad bytecode is counted in exactly one entry, of its own kind, and the entries of each kind add up to the requests of that kind. Each disagreement that was met has an entry with the verdict and the line that the rules give it, so none that was wrongly allowed is hidden. An example failed as its entry says, each way of dropping its fields and lowering its hour has an outcome, and none failed in the same way, though some may be unchecked if the compiler was lost. It's the smallest such request in its entry, and an entry lacks one only if it has no such request. Shrinking changes no earlier outcome, and asks no request twice. The entries' wording and order, and how few requests shrinking takes, are only tested.
+- **Samples.** A report or a summary ends with the line about a sample exactly when there are more combinations than `--requests`, and the sample then has `--requests` requests. If it has no such line, every combination was generated. Which values go into the combinations, that none is counted twice, and the numbers in that line are only tested.
 - **The exit code.** A check ends with 0 exactly when every request agreed and the report was written. What else the report says is only tested.
 
 ## What's only tested or checked
 - The jumps in the compiler's bytecode are also checked on every call, as it comes back from Python. So is the form of each instruction.
-- Tests cover parsing, which requests go into a sample, the report's words and totals, and the other exit codes.
+- Tests cover parsing, which requests go into a sample, the report's words and totals, and the other exit codes. A summary's entries are also compared with a slow model's.
 - Nothing in Python is proved, and nor are noticing a crash, the time limit and rebuilding. Scripts in test/ try those on a copy of the built program, with a compiler that raises, exits, segfaults, hangs or returns something that isn't bytecode. They also make it fail as it's imported, as it first loads the policy and as it's rebuilt, have it change its signals and timers, and suspend the run while it's busy.
 - Those scripts cut the limit on a hang to a few seconds. slow/hang.sh waits the default minute, so it's run by hand. A hang is ended by Python's `faulthandler` watchdog, so a compiler that canceled that could hang the run.
