@@ -128,6 +128,8 @@ fn sample_notice(coverage: Coverage) -> Text {
 
 // Ends a report with its totals, and with the line about a sample if it was one.
 fn with_ending(take body: Text, outcomes: Outcomes, coverage: Coverage) -> Text {
+  claim result.ends_with(" tries them all\n") == coverage.is_sample()
+
   var report = body
   report.add(totals(outcomes))
   if coverage.is_sample() { report.add(sample_notice(coverage)) }
