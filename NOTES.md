@@ -16,6 +16,8 @@ None.
 10. In a summary, every request that disagreed, crashed or got bad bytecode is counted in exactly one entry, of its own kind, so the entries add up to the totals.
 11. If the run met a request that's wrongly allowed, a summary has an entry that says so, and names the line that should have denied it, if there is one.
 12. Every example in a summary failed as its entry says, and has no reduction that failed in the same way. A reduction is what's left of a request after dropping fields or lowering its hour.
+13. Unless a report says that it was a sample, every combination at the chosen hours was generated.
+14. A report says that its hours were limited exactly when `--hours` was given.
 
 ## Other rules
 ### Settled by the owner
@@ -42,6 +44,12 @@ None.
 - The policy file is read once. Editing it during a run changes neither the direct reading nor a rebuilt compiler.
 - The first load of the policy gets three tries, as a rebuild does. A failed try is logged, and isn't a finding. If all three fail, or the compiler can't be imported to begin with, the run ends with 2.
 - Without `--summary`, shrinking tries up to 99 more requests than `--requests` allows, and the totals include them. No request is tried twice.
+
+### Chosen hours
+- `--hours` takes just the ranges that a policy does. Every generated request then has one of those hours, even with `0-24`, and only those hours count toward the combinations.
+- `--hours` doesn't limit shrinking, since rules 3 and 12 need every reduction. So an example may have an earlier hour or none, and what shrinking tries counts in the totals and the entries, even if the run isn't a sample.
+- The line `limited to hours 9-17` comes just before the totals, whatever was found, and even if the compiler was lost. Its numbers have no leading zeros.
+- A sample favors the requests that match both an `allow` rule and a `deny` rule at a chosen hour. A rule that names no hours matches at all of them.
 
 ### Summaries
 - A summary breaks a tie between two requests by the path and then the role, byte by byte, with an absent field first.
