@@ -3,8 +3,8 @@
 //     allow role editor,author path /docs/ hours 9-17  # a comment
 //
 // It shares nothing with the Python compiler's parser, so that one is checked too.
-import ./policy { EndHour, Rule, Window }
-import ./request { Hour, Verdict }
+import ./policy { Rule, Window }
+import ./request { Verdict }
 
 pub table Problem | message: Str {
   lone_cr         | "a line has to end with LF or CR LF, and not CR alone"
@@ -85,14 +85,6 @@ fn parse_prefix(value: Str) -> Text {
   value
 }
 
-fn parse_window(value: Str) -> Window? {
-  (first, second) = value.cut('-')
-  start = try Hour.of(try first.parse_digits(10))
-  end = try EndHour.of(try (try second).parse_digits(10))
-  if start == end { return none }
-  Window { start, end }
-}
-
 fn parse_rule(line_number: Int, first_word: Str, conditions: [Str]) -> Rule {
   claim if succeeds { is_well_formed(result) and result.line_number == line_number }
 
@@ -107,7 +99,7 @@ fn parse_rule(line_number: Int, first_word: Str, conditions: [Str]) -> Rule {
     match condition {
       :role => rule.roles = parse_roles(value)
       :path => rule.prefix = parse_prefix(value)
-      :hours => rule.hours = parse_window(value) else fail Problem.bad_hours
+      :hours => rule.hours = Window.read(value) else fail Problem.bad_hours
     }
   }
 

@@ -18,6 +18,23 @@ pub data Rule {
 // The line number is that of the deciding rule, or none if no rule matched.
 pub data Decision { verdict: Verdict, line_number: Int? }
 
+pub Window is Shown {
+  fn text(self) -> Text { "{@start}-{@end}" }
+}
+
+// A policy and the command line both write a window as in 9-17.
+pub Window is FromText {
+  misfit = "must be hours such as 9-17, from 0 to 23 until a different one from 1 to 24"
+
+  fn read(text: Str) -> Window? {
+    (first, second) = text.cut('-')
+    start = try Hour.of(try first.parse_digits(10))
+    end = try EndHour.of(try (try second).parse_digits(10))
+    if start == end { return none }
+    Window { start, end }
+  }
+}
+
 pub fn Window.has(self, hour: Hour) -> Bool {
   // On a clock face, going forward from the start reaches the hour before it reaches the end.
   claim result == ((hour - @start).floor_mod(24) <= (@end - 1 - @start).floor_mod(24))

@@ -38,3 +38,9 @@ test "a condition on an absent field doesn't hold" {
 test "an empty policy denies everything" (request: Request) {
   expect decide([], request).verdict == :deny
 }
+
+test "a window is read back from its text" (window: Window) {
+  expect Window.read("{window}") == window
+}
+
+expect Window.read("09-017").map(window => "{window}") == "9-17"
