@@ -1,6 +1,6 @@
 // Makes up requests from the values that a policy names, and from near misses of them.
 import random
-import ./policy { Rule }
+import ./policy { Rule, Window }
 import ./request { Hour, Request }
 
 pub type Count = Int where it >= 1
@@ -25,12 +25,22 @@ fn hours_around(boundary: Int) -> List<Hour?> {
   [(boundary - 1).floor_mod(24), boundary.floor_mod(24)]
 }
 
+// A request can lack an hour only if no hours were chosen.
+fn hours_to_try(chosen: Window?) -> List<Hour?> {
+  var hours = List<Hour?>()
+  if chosen is none { hours.push(none) }
+  for hour in 0..24 {
+    if chosen?.has(hour) else true { hours.push(hour) }
+  }
+
+  hours
+}
+
 // No rule can name an empty role or path, so those stand for the ones that a policy doesn't know.
-fn Choices.for_policy(rules: [Rule]) -> Choices {
-  var roles = Set<Text?>(), paths = Set<Text?>(), hours: List<Hour?> = [none]
+fn Choices.for_policy(rules: [Rule], hours: Window? = none) -> Choices {
+  var roles = Set<Text?>(), paths = Set<Text?>()
   roles.extend([none, ""])
   paths.extend([none, ""])
-  for hour in 0..24 { hours.push(hour) }
 
   for rule in rules {
     if rule.roles is some(names) {
@@ -40,7 +50,7 @@ fn Choices.for_policy(rules: [Rule]) -> Choices {
     if rule.prefix is some(prefix) { paths.extend(lookalikes(prefix)) }
   }
 
-  Choices { roles: roles.keys(), paths: paths.keys(), hours }
+  Choices { roles: roles.keys(), paths: paths.keys(), hours: hours_to_try(hours) }
 }
 
 fn Choices.combination_count(self) -> i128 { i128(@roles.size) * @paths.size * @hours.size }
@@ -78,12 +88,14 @@ fn Choices.any_request(self, edit rng: random.Rng) -> Request {
 }
 
 // Moves a request to match the rule or just miss it, which in a large policy would hardly ever come
-// up by chance. The fields that the rule doesn't mention are left alone.
-fn aim(edit request: Request, rule: Rule, edit rng: random.Rng) {
+// up by chance. The fields that the rule doesn't mention are left alone, and so is the hour if
+// none of the chosen ones is at an edge of the rule's.
+fn Choices.aim(self, edit request: Request, rule: Rule, edit rng: random.Rng) {
   if rule.roles is some(names) { request.role = value_near(pick(names, edit rng), edit rng) }
   if rule.prefix is some(prefix) { request.path = value_near(prefix, edit rng) }
   if rule.hours is some(window) {
-    request.hour = pick(hours_around(window.start) + hours_around(window.end), edit rng)
+    edges = (hours_around(window.start) + hours_around(window.end)).filter(hour => @hours.has(hour))
+    if not edges.is_empty() { request.hour = pick(edges, edit rng) }
   }
 }
 
@@ -103,10 +115,10 @@ fn Choices.request_near(self, rule: Rule, rules: [Rule], edit rng: random.Rng) -
   var request = @any_request(edit rng)
   if rng.chance(0.5) {
     rivals = rules.filter(other => are_rivals(rule, other))
-    if rng.choice(rivals) is some(rival) { aim(edit request, rival, edit rng) }
+    if rng.choice(rivals) is some(rival) { @aim(edit request, rival, edit rng) }
   }
 
-  aim(edit request, rule, edit rng)
+  @aim(edit request, rule, edit rng)
   request
 }
 
@@ -114,9 +126,9 @@ fn value_near(text: Str, edit rng: random.Rng) -> Text? {
   if rng.chance(0.75) { "{text}" } else { pick(lookalikes(text), edit rng) }
 }
 
-// The values that meet the conditions of two rivals. A field that neither mentions is left out, and
-// the path is the shortest that will do, so that as few other rules as possible get in the way.
-fn Choices.matching_both(one: Rule, other: Rule) -> Choices {
+// The values that meet the conditions of two rivals. A field that neither mentions is left out if
+// it may be, and the path is the shortest that will do, so that few other rules get in the way.
+fn Choices.matching_both(self, one: Rule, other: Rule) -> Choices {
   var roles = Set<Text?>(), hours = List<Hour?>()
   if (one.roles else other.roles) is some(names) {
     for name in names {
@@ -126,10 +138,11 @@ fn Choices.matching_both(one: Rule, other: Rule) -> Choices {
     roles.add(none)
   }
 
-  if one.hours is none and other.hours is none {
+  if one.hours is none and other.hours is none and @hours.has(none) {
     hours.push(none)
   } else {
-    for hour in 0..24 {
+    for choice in @hours {
+      hour = choice else continue
       if [one.hours, other.hours].all(window => window?.has(hour) else true) { hours.push(hour) }
     }
   }
@@ -141,14 +154,14 @@ fn Choices.matching_both(one: Rule, other: Rule) -> Choices {
 }
 
 // Where two opposite rules both match, for up to `limit` pairs. The closest pairs come first.
-fn overlaps(rules: [Rule], limit: Int, edit rng: random.Rng) -> List<Choices> {
+fn Choices.overlaps(self, rules: [Rule], limit: Int, edit rng: random.Rng) -> List<Choices> {
   var found = List<Choices>(), starts = List.filled_by(rules.size, at => at)
   rng.shuffle(edit starts)
   for distance in 1..rules.size {
     for at in starts {
       if found.size >= limit { return found }
       if rules.get(at + distance) is some(later) and are_rivals(rules[at], later) {
-        overlap = Choices.matching_both(rules[at], later)
+        overlap = @matching_both(rules[at], later)
         if overlap.combination_count() > 0 { found.push(overlap) }
       }
     }
@@ -159,11 +172,16 @@ fn overlaps(rules: [Rule], limit: Int, edit rng: random.Rng) -> List<Choices> {
 
 // At most `count` requests whose verdict may depend on the order of two rules. Each pair of rules
 // gets an equal share.
-fn contested_requests(rules: [Rule], count: Int, edit rng: random.Rng) -> List<Request> {
+fn Choices.contested_requests(
+  self,
+  rules: [Rule],
+  count: Int,
+  edit rng: random.Rng,
+) -> List<Request> {
   claim result.size <= max(count, 0)
 
   var requests = List<Request>()
-  contested = overlaps(rules, count, edit rng)
+  contested = @overlaps(rules, count, edit rng)
   for at, overlap in contested {
     invariant requests.size <= if at == 0 { 0 } else { at * (count / contested.size) }
 
@@ -174,25 +192,30 @@ fn contested_requests(rules: [Rule], count: Int, edit rng: random.Rng) -> List<R
 }
 
 // Returns every combination of the fields' values if there are at most `count`, and otherwise that
-// many different ones.
-pub fn requests_for(rules: [Rule], count: Count, seed: Int) -> List<Request> {
-  claim coverage_of(rules, result).is_sample()
-    == (Choices.for_policy(rules).combination_count() > count)
+// many different ones. If `hours` is given, each of them has one of those hours.
+pub fn requests_for(
+  rules: [Rule],
+  count: Count,
+  seed: Int,
+  hours: Window? = none,
+) -> List<Request> {
+  claim coverage_of(rules, result, hours).is_sample()
+    == (Choices.for_policy(rules, hours).combination_count() > count)
 
   // A sample has the size that was asked for, and a run that isn't called one leaves nothing out.
-  claim if coverage_of(rules, result).is_sample() {
-    result.size == count and coverage_of(rules, result).generated == count
+  claim if coverage_of(rules, result, hours).is_sample() {
+    result.size == count and coverage_of(rules, result, hours).generated == count
   } else {
     every request: Request {
-      if Choices.for_policy(rules).has(request) { result.has(request) }
+      if Choices.for_policy(rules, hours).has(request) { result.has(request) }
     }
   }
 
-  choices = Choices.for_policy(rules)
+  choices = Choices.for_policy(rules, hours)
   if choices.combination_count() <= count { return choices.every_request() }
 
   var rng = random.new(seed)
-  var requests = Set.of(contested_requests(rules, count / 4, edit rng))
+  var requests = Set.of(choices.contested_requests(rules, count / 4, edit rng))
 
   // The rules take turns. The requests near them can run out, so others are mixed in.
   var turns = List<Int>()
@@ -214,6 +237,9 @@ pub fn requests_for(rules: [Rule], count: Count, seed: Int) -> List<Request> {
   requests.keys()
 }
 
-pub fn coverage_of(rules: [Rule], requests: [Request]) -> Coverage {
-  Coverage { generated: requests.size, combinations: Choices.for_policy(rules).combination_count() }
+pub fn coverage_of(rules: [Rule], requests: [Request], hours: Window? = none) -> Coverage {
+  Coverage {
+    generated: requests.size,
+    combinations: Choices.for_policy(rules, hours).combination_count(),
+  }
 }

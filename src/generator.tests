@@ -103,18 +103,25 @@ fn every_kind_of_request() -> List<Request> {
   requests
 }
 
+// A policy with two neighbors in their order, and the same with those two swapped.
+fn both_orders(
+  earlier: SampleRule?,
+  first: SampleRule,
+  second: SampleRule,
+) -> (List<Rule>, List<Rule>) {
+  // This rule changes no verdict, but its many roles make a lucky guess unlikely.
+  crowd = parser.parse("deny path /crowd role {List.filled_by(200, n => "r{n}a").join(",")}")
+  start = if earlier is some(rule) { rules_of([rule]) } else { [] }
+  (start + rules_of([first, second]) + crowd, start + rules_of([second, first]) + crowd)
+}
+
 test "if swapping two neighbors changes any verdict, a sample has a request that shows it" (
   earlier: SampleRule?,
   first: SampleRule,
   second: SampleRule,
   seed: Int,
 ) {
-  // This rule changes no verdict, but its many roles make a lucky guess unlikely.
-  crowd = parser.parse("deny path /crowd role {List.filled_by(200, n => "r{n}a").join(",")}")
-  start = if earlier is some(rule) { rules_of([rule]) } else { [] }
-  rules = start + rules_of([first, second]) + crowd
-  swapped = start + rules_of([second, first]) + crowd
-
+  (rules, swapped) = both_orders(earlier, first, second)
   if every_kind_of_request().any(request => is_told_apart(rules, swapped, request)) {
     expect requests_for(rules, 1_200, seed).any(request => is_told_apart(rules, swapped, request))
   }
@@ -134,5 +141,79 @@ test "if too many pairs overlap, the closest are tried" {
   requests = requests_for(parser.parse(pairs.join("")), 800, each(0..3))
   for n in 0..100 {
     expect requests.has(Request { role: "r{n}", path: "/p{n}/" })
+  }
+}
+
+fn is_during(request: Request, hours: Window) -> Bool {
+  request.hour is some(hour) and hours.has(hour)
+}
+
+test "with chosen hours, the combinations are those of the whole day that have one of them" (
+  written: SampleRules,
+  hours: Window,
+) {
+  rules = rules_of(written)
+  expected = requests_for(rules, 100_000, 0).filter(request => is_during(request, hours))
+  expect requests_for(rules, expected.size, 0, hours) == expected
+  expect coverage_of(rules, [], hours).combinations == expected.size
+}
+
+test "a sample spends all of its requests on combinations at the chosen hours" (
+  written: SampleRules,
+  hours: Window,
+  extra: u8,
+  seed: Int,
+) {
+  rules = rules_of(written)
+  count = Int(extra) + 1
+  choices = Choices.for_policy(rules)
+  requests = requests_for(rules, count, seed, hours)
+  expect requests.size == min(i128(count), coverage_of(rules, [], hours).combinations)
+  expect Set.of(requests).size == requests.size
+  for request in requests {
+    expect is_during(request, hours)
+    expect choices.roles.has(request.role) and choices.paths.has(request.path)
+  }
+}
+
+test "a sample at chosen hours tries each rule, at the edges of its hours that are among them" {
+  rules = parser.parse(numbered_rules(10))
+  across = requests_for(rules, 1_000, 0, Window { start: 12, end: 22 })
+  inside = requests_for(rules, 1_000, 0, Window { start: 11, end: 13 })
+  for n in 0..10 {
+    request = Request { role: "r{n}a", path: "/p{n}/" }
+    for hour in [16, 17] { expect across.has(Request { ..request, hour }) }
+    for hour in [11, 12] { expect inside.has(Request { ..request, hour }) }
+  }
+}
+
+test "at chosen hours, opposite rules that name no hours still get a request for each pair" {
+  hours = each(Window { start: 9, end: 17 }, Window { start: 23, end: 1 })
+  pairs = List.filled_by(100, n => "allow role r{n}\ndeny path /p{n}/\n")
+  requests = requests_for(parser.parse(pairs.join("")), 800, each(0..3), hours)
+  for n in 0..100 {
+    expect requests.any(request => request.role == "r{n}" and request.path == "/p{n}/")
+  }
+}
+
+test "pairs that overlap only at other hours don't crowd out one that's further apart" {
+  nights = List.filled_by(100, n => "allow role r{n} hours 0-6\ndeny path /p{n}/ hours 0-6\n")
+  rules = parser.parse("deny role clerk hours 5-10\n{nights.join("")}allow path /vault/")
+  requests = requests_for(rules, 40, each(0..3), Window { start: 9, end: 17 })
+  expect requests.has(Request { role: "clerk", path: "/vault/", hour: 9 })
+}
+
+test "if swapping two neighbors changes a verdict at a chosen hour, a sample shows it" (
+  earlier: SampleRule?,
+  first: SampleRule,
+  second: SampleRule,
+  hours: Window,
+  seed: Int,
+) {
+  (rules, swapped) = both_orders(earlier, first, second)
+  possible = every_kind_of_request().filter(request => is_during(request, hours))
+  if possible.any(request => is_told_apart(rules, swapped, request)) {
+    sample = requests_for(rules, 1_200, seed, hours)
+    expect sample.any(request => is_told_apart(rules, swapped, request))
   }
 }
