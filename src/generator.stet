@@ -5,8 +5,9 @@ import ./request { Hour, Request }
 
 pub type Count = Int where it >= 1
 
-// How many requests were generated, and how many it takes to try every combination.
-pub data Coverage { generated: Int, combinations: i128 }
+// How many requests were generated, how many it takes to try every combination, and the hours that
+// both were limited to.
+pub data Coverage { generated: Int, combinations: i128, hours: Window? = none }
 
 pub fn Coverage.is_sample(self) -> Bool { @generated < @combinations }
 
@@ -241,5 +242,6 @@ pub fn coverage_of(rules: [Rule], requests: [Request], hours: Window? = none) ->
   Coverage {
     generated: requests.size,
     combinations: Choices.for_policy(rules, hours).combination_count(),
+    hours,
   }
 }

@@ -1,4 +1,4 @@
-// crosscheck POLICY [--requests N] [--seed N] [--timeout SECONDS] [--summary]
+// crosscheck POLICY [--requests N] [--seed N] [--hours A-B] [--timeout SECONDS] [--summary]
 import cli
 import io
 import system
@@ -6,6 +6,7 @@ import ./compiler
 import ./cross_check
 import ./generator
 import ./parser
+import ./policy { Window }
 import ./report
 
 // Checks the older compiler's bytecode for a policy against a direct reading of its rules.
@@ -13,6 +14,7 @@ data Options {
   policy: cli.File,
   requests: generator.Count = 10_000,  // generate at most this many requests
   seed: Int = 0,  // choose other requests, if there are too many to try them all
+  hours: Window?,  // generate requests only at these hours, written as in a policy
   timeout: compiler.Seconds = 60,  // count a request or a load that takes longer as a crash
   summary: Bool,  // print an entry for each fault, with a count and its smallest example
 }
@@ -21,6 +23,7 @@ Options is cli.Cli {
   policy as "POLICY",
   requests as "-n --requests N",
   seed as "--seed N",
+  hours as "--hours A-B",
   timeout as "--timeout SECONDS"
 }
 
@@ -37,15 +40,23 @@ fn run(options: Options) -> Bool {
 
   // Every request that's generated for those rules is checked.
   claim before cross_check.run(rules, requests, _) {
-    any generator.requests_for(given, count, _) returned generated {
-      given == rules and count == options.requests and generated == requests
+    any generator.requests_for(given, count, _, hours) returned generated {
+      given == rules
+        and count == options.requests
+        and hours == options.hours
+        and generated == requests
     }
   }
 
   // What's printed is the report on this run, and only a run with no finding at all passes.
   claim if succeeds and not options.summary {
     any cross_check.run(rules, requests, _) returned findings {
-      io.printed() == report.text(rules, findings, generator.coverage_of(rules, requests)).bytes
+      io.printed()
+          == report.text(
+            rules,
+            findings,
+            generator.coverage_of(rules, requests, options.hours),
+          ).bytes
         and result == every _, outcome in findings.outcomes { outcome == :agreed }
     }
   }
@@ -55,7 +66,11 @@ fn run(options: Options) -> Bool {
       any cross_check.run(given, requests, _) returned _ {
         given == rules
           and io.printed()
-            == report.summary_text(rules, outcomes, generator.coverage_of(rules, requests)).bytes
+            == report.summary_text(
+              rules,
+              outcomes,
+              generator.coverage_of(rules, requests, options.hours),
+            ).bytes
           and result == every _, outcome in outcomes { outcome == :agreed }
       }
     }
@@ -77,8 +92,8 @@ fn run(options: Options) -> Bool {
     fail Failure.bad_policy("the compiler can't load this policy: {e.message}")
   }
 
-  requests = generator.requests_for(rules, options.requests, options.seed)
-  coverage = generator.coverage_of(rules, requests)
+  requests = generator.requests_for(rules, options.requests, options.seed, options.hours)
+  coverage = generator.coverage_of(rules, requests, options.hours)
   var findings = cross_check.run(rules, requests, request => older.ask(request))
   text = if options.summary {
     findings.outcomes =

@@ -221,3 +221,79 @@ test "a summary of a run that finds nothing has no entries, and ends with 0" wit
     }
   })
 }
+
+test "only the chosen hours are checked, and the report says which" with scenarios {
+  (source, hours, shown, count) = each(
+    ("allow role admin hours 9-17\n", "09-17", "9-17", 112),
+    ("allow hours 22-6\n", "0-23", "0-23", 92),
+    ("allow\n", "0-24", "0-24", 96),
+  )
+
+  with_policy(source, () => {
+    expect run_command("policy --hours {hours}") == CommandResult {
+      stdout: "limited to hours {shown}\n"
+        + "{count} requests: {count} agreed, 0 disagreed, 0 crashed, 0 got bad bytecode\n",
+    }
+  })
+}
+
+test "a summary passes if the policy is miscompiled only at other hours" with scenarios {
+  with_policy(records, () => {
+    expect run_command("policy --hours 17-24 --summary") == CommandResult {
+      stdout: "limited to hours 17-24\n"
+        + "588 requests: 588 agreed, 0 disagreed, 0 crashed, 0 got bad bytecode\n",
+    }
+  })
+}
+
+test "the combinations at the chosen hours decide whether a run is a sample" with scenarios {
+  with_policy("allow role admin hours 9-17\n", () => {
+    expect run_command("policy --hours 8-10 -n 27") == CommandResult {
+      stdout: "limited to hours 8-10\n"
+        + "27 requests: 27 agreed, 0 disagreed, 0 crashed, 0 got bad bytecode\n"
+        + "this was a sample of 27 out of 28 combinations; --requests 28 tries them all\n",
+    }
+
+    expect run_command("policy --hours 8-10 -n 28") == CommandResult {
+      stdout: "limited to hours 8-10\n"
+        + "28 requests: 28 agreed, 0 disagreed, 0 crashed, 0 got bad bytecode\n",
+    }
+  })
+}
+
+// Each hour has 84 combinations, and shrinking tries 52 more: 4 at each earlier hour and with none.
+test "a disagreement is still minimal, even if that takes it out of the chosen hours"
+    with scenarios {
+  with_policy(records, () => {
+    ending = "limited to hours 12-13\n"
+      + "136 requests: 131 agreed, 5 disagreed, 0 crashed, 0 got bad bytecode\n"
+    expect run_command("policy --hours 12-13") == CommandResult {
+      exit_code: 1,
+      stdout: `smallest disagreement: role="auditor" path="/records/medical/" hour=9`
+        + "\n  the rules say allow (line 2), but the bytecode says deny\n{ending}",
+    }
+
+    expect run_command("policy --hours 12-13 --summary") == CommandResult {
+      exit_code: 1,
+      stdout: "wrongly denied (line 2): 5 requests\n"
+        + `  smallest: role="auditor" path="/records/medical/" hour=9`
+        + "\n{ending}",
+    }
+  })
+}
+
+test "a disagreement that needs no hour is reported without one" with scenarios {
+  with_policy("allow path /a/\ndeny path /a/b/\n", () => {
+    expect run_command("policy --hours 9-17").stdout.lines()[0]
+      == `smallest disagreement: path="/a/b/"`
+  })
+}
+
+test "hours that a policy would refuse are a bad command line" with scenarios {
+  value = each("9-9", "22-0", "9-25", "24-3", "9", "9-", "-9", "+9-17", "1-2-3", "noon", "")
+  with_policy("allow role admin hours 9-17\n", () => {
+    result = run_command("policy --hours {value}")
+    expect result.exit_code == 2 and result.stdout == ""
+    expect result.stderr.contains("--hours")
+  })
+}

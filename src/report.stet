@@ -126,11 +126,13 @@ fn sample_notice(coverage: Coverage) -> Text {
     + "combinations; --requests {all} tries them all\n"
 }
 
-// Ends a report with its totals, and with the line about a sample if it was one.
+// Ends a report with its totals. The line about chosen hours goes before them, and the one about a
+// sample after.
 fn with_ending(take body: Text, outcomes: Outcomes, coverage: Coverage) -> Text {
   claim result.ends_with(" tries them all\n") == coverage.is_sample()
 
   var report = body
+  if coverage.hours is some(hours) { report.add("limited to hours {hours}\n") }
   report.add(totals(outcomes))
   if coverage.is_sample() { report.add(sample_notice(coverage)) }
   report

@@ -216,3 +216,24 @@ test "if the compiler is lost, a summary says how much of each example went unch
       + "6 unchecked because the compiler couldn't be rebuilt",
   ]
 }
+
+test "whatever the compiler replies, chosen hours add one line, just before the totals" (
+  replies: Replies,
+  is_sample: Bool,
+) {
+  findings = cross_check.run([], [Request { hour: 4 }], request => {
+    answer_for(replies[(request.hour else 0) % replies.size])
+  })
+
+  outcomes = cross_check.shrink_for_summary([], findings.outcomes, _ => :not_asked)
+  all_day = Coverage { generated: 1, combinations: if is_sample { 2 } else { 1 } }
+  limited = Coverage { ..all_day, hours: policy.Window { start: 22, end: 6 } }
+  (plain, marked) = each(
+    (text([], findings, all_day), text([], findings, limited)),
+    (summary_text([], outcomes, all_day), summary_text([], outcomes, limited)),
+  )
+
+  var expected = plain.lines()
+  expected.insert(expected.size - if is_sample { 2 } else { 1 }, "limited to hours 22-6")
+  expect marked.lines() == expected
+}

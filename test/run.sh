@@ -31,6 +31,18 @@ crash: role="" path="" hour=23
 END
 [ "$(grep -c IndexError err)" = 4 ]
 
+# Chosen hours that run past midnight take in that crash.
+echo 'allow hours 22-6' > shift
+expect_findings shift --hours 22-2
+diff - out <<'END'
+crash: hour=23
+crash: path="" hour=23
+crash: role="" hour=23
+crash: role="" path="" hour=23
+limited to hours 22-2
+16 requests: 12 agreed, 0 disagreed, 4 crashed, 0 got bad bytecode
+END
+
 # A disagreement is still found among crashes, and isn't one of them.
 printf 'allow path /a hours 22-6\ndeny path /ab\n' > both
 expect_findings both
