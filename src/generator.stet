@@ -27,10 +27,20 @@ fn hours_around(boundary: Int) -> List<Hour?> {
 }
 
 // A request can lack an hour only if no hours were chosen.
+spec fn is_chosen(hour: Hour?, chosen: Window?) -> Bool {
+  if chosen is some(window) { hour is some(number) and window.has(number) }
+}
+
 fn hours_to_try(chosen: Window?) -> List<Hour?> {
+  claim every hour: Hour? { result.has(hour) == is_chosen(hour, chosen) }
+
   var hours = List<Hour?>()
   if chosen is none { hours.push(none) }
   for hour in 0..24 {
+    invariant every other: Hour? {
+      hours.has(other) == (is_chosen(other, chosen) and (other else -1) < hour)
+    }
+
     if chosen?.has(hour) else true { hours.push(hour) }
   }
 
@@ -66,6 +76,8 @@ fn Choices.every_request(self) -> List<Request> {
     if @has(request) { result.has(request) }
   }
 
+  claim every request in result { @hours.has(request.hour) }
+
   var requests = List<Request>()
   for role_at, role in @roles {
     for path_at, path in @paths {
@@ -81,6 +93,8 @@ fn Choices.every_request(self) -> List<Request> {
 fn pick<T: Copy>(items: [T], edit rng: random.Rng) -> T { items[rng.below(items.size)] }
 
 fn Choices.any_request(self, edit rng: random.Rng) -> Request {
+  claim @hours.has(result.hour)
+
   Request {
     role: pick(@roles, edit rng),
     path: pick(@paths, edit rng),
@@ -92,6 +106,8 @@ fn Choices.any_request(self, edit rng: random.Rng) -> Request {
 // up by chance. The fields that the rule doesn't mention are left alone, and so is the hour if
 // none of the chosen ones is at an edge of the rule's.
 fn Choices.aim(self, edit request: Request, rule: Rule, edit rng: random.Rng) {
+  claim request.hour == old request.hour or @hours.has(request.hour)
+
   if rule.roles is some(names) { request.role = value_near(pick(names, edit rng), edit rng) }
   if rule.prefix is some(prefix) { request.path = value_near(prefix, edit rng) }
   if rule.hours is some(window) {
@@ -113,6 +129,8 @@ fn are_rivals(one: Rule, other: Rule) -> Bool {
 
 // Half of these requests take their other fields from one of the rule's rivals.
 fn Choices.request_near(self, rule: Rule, rules: [Rule], edit rng: random.Rng) -> Request {
+  claim @hours.has(result.hour)
+
   var request = @any_request(edit rng)
   if rng.chance(0.5) {
     rivals = rules.filter(other => are_rivals(rule, other))
@@ -130,6 +148,8 @@ fn value_near(text: Str, edit rng: random.Rng) -> Text? {
 // The values that meet the conditions of two rivals. A field that neither mentions is left out if
 // it may be, and the path is the shortest that will do, so that few other rules get in the way.
 fn Choices.matching_both(self, one: Rule, other: Rule) -> Choices {
+  claim every hour in result.hours { @hours.has(hour) }
+
   var roles = Set<Text?>(), hours = List<Hour?>()
   if (one.roles else other.roles) is some(names) {
     for name in names {
@@ -156,6 +176,10 @@ fn Choices.matching_both(self, one: Rule, other: Rule) -> Choices {
 
 // Where two opposite rules both match, for up to `limit` pairs. The closest pairs come first.
 fn Choices.overlaps(self, rules: [Rule], limit: Int, edit rng: random.Rng) -> List<Choices> {
+  claim every overlap in result {
+    every hour in overlap.hours { @hours.has(hour) }
+  }
+
   var found = List<Choices>(), starts = List.filled_by(rules.size, at => at)
   rng.shuffle(edit starts)
   for distance in 1..rules.size {
@@ -180,6 +204,7 @@ fn Choices.contested_requests(
   edit rng: random.Rng,
 ) -> List<Request> {
   claim result.size <= max(count, 0)
+  claim every request in result { @hours.has(request.hour) }
 
   var requests = List<Request>()
   contested = @overlaps(rules, count, edit rng)
@@ -208,9 +233,14 @@ pub fn requests_for(
     result.size == count and coverage_of(rules, result, hours).generated == count
   } else {
     every request: Request {
-      if Choices.for_policy(rules, hours).has(request) { result.has(request) }
+      if Choices.for_policy(rules).has(request) and is_chosen(request.hour, hours) {
+        result.has(request)
+      }
     }
   }
+
+  // Nothing is spent on other hours.
+  claim every request in result { is_chosen(request.hour, hours) }
 
   choices = Choices.for_policy(rules, hours)
   if choices.combination_count() <= count { return choices.every_request() }
@@ -239,6 +269,8 @@ pub fn requests_for(
 }
 
 pub fn coverage_of(rules: [Rule], requests: [Request], hours: Window? = none) -> Coverage {
+  claim result.hours == hours
+
   Coverage {
     generated: requests.size,
     combinations: Choices.for_policy(rules, hours).combination_count(),

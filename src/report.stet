@@ -126,33 +126,37 @@ fn sample_notice(coverage: Coverage) -> Text {
     + "combinations; --requests {all} tries them all\n"
 }
 
-// Ends a report with its totals. The line about chosen hours goes before them, and the one about a
-// sample after.
-fn with_ending(take body: Text, outcomes: Outcomes, coverage: Coverage) -> Text {
+// What follows a report's findings. The line about chosen hours goes before the totals, and the one
+// about a sample after them.
+fn ending(outcomes: Outcomes, coverage: Coverage) -> Text {
+  claim result.starts_with("limited to hours ") == (coverage.hours is not none)
+  claim if coverage.hours is some(hours) { result.starts_with("limited to hours {hours}\n") }
   claim result.ends_with(" tries them all\n") == coverage.is_sample()
 
-  var report = body
-  if coverage.hours is some(hours) { report.add("limited to hours {hours}\n") }
-  report.add(totals(outcomes))
-  if coverage.is_sample() { report.add(sample_notice(coverage)) }
-  report
+  var lines = ""
+  if coverage.hours is some(hours) { lines.add("limited to hours {hours}\n") }
+  lines.add(totals(outcomes))
+  if coverage.is_sample() { lines.add(sample_notice(coverage)) }
+  lines
 }
 
 pub fn text(rules: [Rule], findings: Findings, coverage: Coverage) -> Text {
   claim result.ends_with(" tries them all\n") == coverage.is_sample()
+  claim result.ends_with(ending(findings.outcomes, coverage))
 
   var body = failures(findings.outcomes)
   if findings.smallest is some(smallest) {
     body.add(disagreement(rules, smallest, findings.outcomes))
   }
 
-  with_ending(body, findings.outcomes, coverage)
+  body + ending(findings.outcomes, coverage)
 }
 
 pub fn summary_text(rules: [Rule], outcomes: Outcomes, coverage: Coverage) -> Text {
   proved require cross_check.is_shrunk(rules, outcomes)
   claim result.ends_with(" tries them all\n") == coverage.is_sample()
+  claim result.ends_with(ending(outcomes, coverage))
 
   body = summary.entries(rules, outcomes).map(entry => entry_text(entry, outcomes)).join("")
-  with_ending(body, outcomes, coverage)
+  body + ending(outcomes, coverage)
 }
