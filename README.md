@@ -47,7 +47,22 @@ A disagreement goes under the line that should have decided it. Its entry's exam
 
 **An entry's count is of the requests tried,** so it doesn't say how often real requests would meet the fault. **One defect in the compiler can give several entries.** Above, the first two come from the same one.
 
-In a sample, a summary tries more requests to shrink its examples, and they count in the entries and the totals. With 1,000 rules and a few faults, we measured up to a quarter more time than the plain report, and usually under a tenth. If the compiler is lost, what was found is still summarized, and an example says how many of its smaller forms went unchecked or got no verdict.
+In a sample or with `--hours`, a summary tries more requests to shrink its examples, and they count in the entries and the totals. With 1,000 rules and a few faults, we measured up to a quarter more time than the plain report, and usually under a tenth. If the compiler is lost, what was found is still summarized, and an example says how many of its smaller forms went unchecked or got no verdict.
+
+## Checking only some hours
+`--hours A-B` generates requests only at those hours, and none without an hour. The range is written as in a policy. This one leaves out hour 23, and the time that its crashes take:
+
+    $ tmp/main examples/hospital.policy --summary --hours 0-23
+    wrongly allowed (line 4): 20 requests
+      smallest: role="contractor" path="/billing/invoices/" hour=8
+    wrongly denied (line 2): 16 requests
+      smallest: role="auditor" path="/records/psych/" hour=9
+    limited to hours 0-23
+    6,079 requests: 6,043 agreed, 36 disagreed, 0 crashed, 0 got bad bytecode
+
+It works for the plain report too. Only the combinations at those hours are counted, and a sample spends all of its requests on them.
+
+**An example can be outside the chosen hours.** Shrinking still lowers a request's hour and drops it, so that the example is minimal, and what it tries counts in the totals. With `--hours 12-17`, the auditor's example above is still at hour 9. Shrinking never raises an hour, so it can't reach hour 23 unless you chose it.
 
 ## Policies
     allow role admin
@@ -79,7 +94,8 @@ It's legacy/policyc.py, and src/bytecode.stet defines its bytecode. It has three
 - **The comparison.** Each generated request gets one outcome, which comes from the answer for that request, and none is asked twice. It's a disagreement exactly when the interpreter gives a verdict that isn't the rules', so a crash is never one. Getting that answer from Python is only tested.
 - **The search.** For the plain report, it picks a disagreement whenever it met one, and none that it met is smaller, by the order in NOTES.md. Every way of dropping that request's fields and lowering its hour has an outcome too, and none is a disagreement. They agreed, unless they crashed, got bad bytecode or came after the compiler was lost.
 - **Summaries.** Every request that disagreed, crashed or got bad bytecode is counted in exactly one entry, of its own kind, and the entries of each kind add up to the requests of that kind. Each disagreement that was met has an entry with the verdict and the line that the rules give it, so none that was wrongly allowed is hidden. An example failed as its entry says, each way of dropping its fields and lowering its hour has an outcome, and none failed in the same way, though some may be unchecked if the compiler was lost. It's the smallest such request in its entry, and an entry lacks one only if it has no such request. Shrinking changes no earlier outcome, and asks no request twice. The entries' wording and order, and how few requests shrinking takes, are only tested.
-- **Samples.** A report or a summary ends with the line about a sample exactly when there are more combinations than `--requests`, and the sample then has `--requests` requests. If it has no such line, every combination was generated. Which values go into the combinations, that none is counted twice, and the numbers in that line are only tested.
+- **Samples.** A report or a summary ends with the line about a sample exactly when there are more combinations than `--requests`, and the sample then has `--requests` requests. If it has no such line, every combination at the chosen hours was generated. Which roles and paths go into the combinations, that none is counted twice, and the numbers in that line are only tested.
+- **Chosen hours.** With `--hours`, every generated request has one of those hours, in a sample too. The closing lines of a report or a summary begin with `limited to hours` exactly when `--hours` was given, and name that range. Reading the range and writing its numbers are only tested, and so is that the lines above don't change.
 - **The exit code.** A check ends with 0 exactly when every request agreed and the report was written. What else the report says is only tested.
 
 ## What's only tested or checked
