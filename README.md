@@ -88,15 +88,18 @@ It's legacy/policyc.py, and src/bytecode.stet defines its bytecode. It has three
 - In a rule with 128 roles or more, jumps wrap around, and may leave the program or loop.
 
 ## What's proved
+These proofs are about what a run finds. **That the report prints those findings, and prints them and their counts rightly, is only tested.** So is reading the command line.
+
 - **The rules.** In the direct reading, the first matching rule decides, and an unmatched request is denied.
 - **The policy file.** It's read once, and the direct reading and the compiler start from that same text. A policy that's accepted has one rule for each line that isn't blank or a comment, in order, and no comment in it has a form feed, a vertical tab, U+0085, U+2028 or U+2029, which could hide a rule. No role or path in it is empty, has whitespace or begins with `#`, and each path begins with `/`. That a rule means what its line says, that a CR in the middle of a line is refused, and that a sound policy is accepted, are only tested.
 - **The interpreter.** It refuses exactly the programs with a jump that leaves the program. Any other program ends just as it would with no limit on its steps: with the same verdict, or by running off its end. It's called endless exactly when it would never end. The interpreter itself always ends, and never panics. What the instructions mean is defined by `is_met`, `position` and `ending_after` in src/bytecode.stet.
-- **The comparison.** Each generated request gets one outcome, which comes from the answer for that request, and none is asked twice. It's a disagreement exactly when the interpreter gives a verdict that isn't the rules', so a crash is never one. Getting that answer from Python is only tested.
-- **The search.** For the plain report, it picks a disagreement whenever it met one, and none that it met is smaller, by the order in NOTES.md. Every way of dropping that request's fields and lowering its hour has an outcome too, and none is a disagreement. They agreed, unless they crashed, got bad bytecode or came after the compiler was lost.
-- **Summaries.** Every request that disagreed, crashed or got bad bytecode is counted in exactly one entry, of its own kind, and the entries of each kind add up to the requests of that kind. Each disagreement that was met has an entry with the verdict and the line that the rules give it, so none that was wrongly allowed is hidden. An example failed as its entry says, each way of dropping its fields and lowering its hour has an outcome, and none failed in the same way, though some may be unchecked if the compiler was lost. It's the smallest such request in its entry, and an entry lacks one only if it has no such request. Shrinking changes no earlier outcome, and asks no request twice. The entries' wording and order, and how few requests shrinking takes, are only tested.
-- **Samples.** A report or a summary ends with the line about a sample exactly when there are more combinations than `--requests`, and the sample then has `--requests` requests. If it has no such line, every combination at the chosen hours was generated. Which roles and paths go into the combinations, that none is counted twice, and the numbers in that line are only tested.
-- **Chosen hours.** With `--hours`, every generated request has one of those hours, in a sample too. The closing lines of a report or a summary begin with `limited to hours` exactly when `--hours` was given, and name that range. Reading the range and writing its numbers are only tested, and so is that the lines above don't change.
-- **The exit code.** A check ends with 0 exactly when every request agreed and the report was written. What else the report says is only tested.
+- **The comparison.** Each generated request gets one outcome, which comes from the answer for that request, and none is asked twice. It's a disagreement exactly when the interpreter gives a verdict that isn't the rules', so a crash is never one. Getting that answer from Python is only tested, and so is blaming the right request for a crash.
+- **The smallest disagreement.** If a run meets any disagreement, it picks the smallest that it met for the plain report, by the order in NOTES.md. That request has no *smaller form* that disagreed, where a smaller form is what's left after dropping fields or lowering the hour. Each of those agreed, unless it crashed, got bad bytecode or went unchecked because the compiler was lost.
+- **A summary's entries.** Every request that disagreed, crashed or got bad bytecode is counted in exactly one entry, of its own kind, so the entries add up. A disagreement's entry has the verdict and the line that the rules give it. The order of the entries is only tested.
+- **A summary's examples.** An example failed as its entry says, and none of its smaller forms failed in that way. All of them were tried, unless the compiler was lost. It's the smallest such request in its entry, and an entry lacks an example only if it has no such request. Shrinking changes no earlier outcome, and asks no request twice. How few requests it takes is only tested.
+- **Samples.** A report or a summary ends with the line about a sample exactly when there are more combinations than `--requests`, and the sample then has `--requests` requests. If it has no such line, every combination at the chosen hours was generated. It's only tested which roles and paths go into the combinations, and that no combination is counted or sampled twice.
+- **Chosen hours.** With `--hours`, every generated request has one of those hours, in a sample too. Shrinking may still try earlier hours, or none. A report or a summary has the line `limited to hours` before its totals exactly when `--hours` was given. It's only tested that the range is read and printed rightly.
+- **The exit code.** A check ends with 0 exactly when every request agreed and the report was written.
 
 ## What's only tested or checked
 - The jumps in the compiler's bytecode are also checked on every call, as it comes back from Python. So is the form of each instruction.
