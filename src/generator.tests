@@ -41,6 +41,14 @@ test "every rule of a large policy gets to decide a request" {
     == 100
 }
 
+test "with any seed, a sample tries the first of 128 roles that come after 1,000 rules" {
+  short = List.filled_by(1_000, n => "allow role r{n} path /p{n}/\n").join("")
+  names = List.filled_by(128, n => "u{n + 1}").join(",")
+  requests =
+    requests_for(parser.parse("{short}allow role {names} path /vault/"), 10_000, each(0..12))
+  expect requests.any(request => request.role == "u1" and request.path == "/vault/")
+}
+
 test "rules are rivals if they give opposite verdicts for some role and path" {
   rules = parser.parse("""
     allow role a,b path /x/
