@@ -217,6 +217,23 @@ fn Choices.contested_requests(
   requests
 }
 
+// A role counts each time that it's listed.
+spec fn listed_roles(rules: [Rule]) -> Int { rules.sum(rule => rule.roles?.size else 0) }
+
+spec fn is_in_force(rule: Rule, chosen: Window?) -> Bool {
+  any hour: Hour {
+    is_chosen(hour, chosen) and (if rule.hours is some(window) { window.has(hour) })
+  }
+}
+
+spec fn tries_each_role(requests: [Request], rule: Rule) -> Bool {
+  if rule.roles is some(names) {
+    every name in names {
+      any request in requests { request.role == name and rule.matches(request) }
+    }
+  }
+}
+
 // Returns every combination of the fields' values if there are at most `count`, and otherwise that
 // many different ones. If `hours` is given, each of them has one of those hours.
 pub fn requests_for(
@@ -236,6 +253,13 @@ pub fn requests_for(
       if Choices.for_policy(rules).has(request) and is_chosen(request.hour, hours) {
         result.has(request)
       }
+    }
+  }
+
+  // If half of a sample has room for them, it tries every rule with every role that it lists.
+  claim if coverage_of(rules, result, hours).is_sample() and 2 * listed_roles(rules) <= count {
+    every rule in rules {
+      if is_in_force(rule, hours) { tries_each_role(result, rule) }
     }
   }
 

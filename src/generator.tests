@@ -225,3 +225,23 @@ test "if swapping two neighbors changes a verdict at a chosen hour, a sample sho
     expect sample.any(request => is_told_apart(rules, swapped, request))
   }
 }
+
+test "twice as many requests as listed roles try each rule with each of its roles" (
+  written: SampleRules,
+  hours: Window?,
+  extra: u8?,
+  seed: Int,
+) {
+  rules = rules_of(written)
+  listed = rules.flat_map(rule => rule.roles else []).size
+  requests = requests_for(rules, max(2 * listed, 1) + Int(extra else 0), seed, hours)
+  possible = every_kind_of_request()
+    .filter(request => if hours is some(window) { is_during(request, window) } else { true })
+  for rule in rules {
+    for wanted in possible {
+      if rule.roles is not none and rule.matches(wanted) {
+        expect requests.any(request => request.role == wanted.role and rule.matches(request))
+      }
+    }
+  }
+}

@@ -42,7 +42,7 @@ pub fn Window.has(self, hour: Hour) -> Bool {
   if @start < @end { @start <= hour < @end } else { hour >= @start or hour < @end }
 }
 
-fn Rule.matches(self, request: Request) -> Bool {
+pub fn Rule.matches(self, request: Request) -> Bool {
   claim result
     == ((if @roles is some(roles) { request.role is some(role) and roles.has(role) })
       and (if @prefix is some(prefix) { request.path is some(path) and path.starts_with(prefix) })
