@@ -18,6 +18,7 @@ None.
 12. Every example in a summary failed as its entry says, and has no reduction that failed in the same way. A reduction is what's left of a request after dropping fields or lowering its hour.
 13. Unless a report says that it was a sample, every combination at the chosen hours was generated.
 14. A report says that its hours were limited exactly when `--hours` was given.
+15. If the roles that the rules list add up to at most half of `--requests`, a sample has, for each rule and each of its roles, a request with that role that meets all of the rule's conditions. A rule that's in force at none of the chosen hours is exempt.
 
 ## Other rules
 ### Settled by the owner
@@ -43,6 +44,7 @@ None.
 - It's a crash if the compiler's process dies, or if it raises an exception, returns something that isn't bytecode or takes longer than `--timeout` on a request. Time suspended by Ctrl-Z doesn't count, but time frozen by SIGSTOP does.
 - The policy file is read once. Editing it during a run changes neither the direct reading nor a rebuilt compiler.
 - The first load of the policy gets three tries, as a rebuild does. A failed try is logged, and isn't a finding. If all three fail, or the compiler can't be imported to begin with, the run ends with 2.
+- In rule 15's total, a role counts each time that it's listed, even twice in one rule or in a rule that's exempt. The request that's kept for a role is the smallest that meets the rule at the chosen hours, whatever the seed. An earlier rule may still decide it.
 - Without `--summary`, shrinking tries up to 99 more requests than `--requests` allows, and the totals include them. No request is tried twice.
 
 ### Chosen hours

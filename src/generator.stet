@@ -218,7 +218,7 @@ fn Choices.contested_requests(
 }
 
 // A role counts each time that it's listed.
-spec fn listed_roles(rules: [Rule]) -> Int { rules.sum(rule => rule.roles?.size else 0) }
+fn listed_roles(rules: [Rule]) -> Int { rules.sum(rule => rule.roles?.size else 0) }
 
 spec fn is_in_force(rule: Rule, chosen: Window?) -> Bool {
   any hour: Hour {
@@ -232,6 +232,25 @@ spec fn tries_each_role(requests: [Request], rule: Rule) -> Bool {
       any request in requests { request.role == name and rule.matches(request) }
     }
   }
+}
+
+// A request for each role of each rule, which meets all of that rule's conditions. It's the
+// smallest that does, so that few other rules get in the way.
+fn Choices.role_requests(self, rules: [Rule]) -> List<Request> {
+  claim result.size <= listed_roles(rules)
+  claim every request in result { @hours.has(request.hour) }
+  claim every rule in rules {
+    if @hours.any(hour => rule.holds_at(hour)) { tries_each_role(result, rule) }
+  }
+
+  var requests = List<Request>()
+  for rule in rules {
+    names = rule.roles else continue
+    earliest = @hours.find_where(hour => rule.holds_at(hour)) else continue
+    requests.append(names.map(role => Request { role, path: rule.prefix, hour: @hours[earliest] }))
+  }
+
+  requests
 }
 
 // Returns every combination of the fields' values if there are at most `count`, and otherwise that
@@ -271,6 +290,7 @@ pub fn requests_for(
 
   var rng = random.new(seed)
   var requests = Set.of(choices.contested_requests(rules, count / 4, edit rng))
+  if listed_roles(rules) <= count / 2 { requests.extend(choices.role_requests(rules)) }
 
   // The rules take turns. The requests near them can run out, so others are mixed in.
   var turns = List<Int>()

@@ -58,12 +58,13 @@ pub fn Rule.matches(self, request: Request) -> Bool {
     if not path.starts_with(prefix) { return false }
   }
 
-  if @hours is some(window) {
-    hour = request.hour else return false
-    if not window.has(hour) { return false }
-  }
+  @holds_at(request.hour)
+}
 
-  true
+// Says whether the rule's condition on hours holds, if it has one.
+pub fn Rule.holds_at(self, hour: Hour?) -> Bool {
+  window = @hours else return true
+  hour is some(number) and window.has(number)
 }
 
 pub fn decide(rules: [Rule], request: Request) -> Decision {
