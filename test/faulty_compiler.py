@@ -65,6 +65,31 @@ def hang_at(hour):
     Compiler.compile = late_and_wrong
 
 
+def hanging(value, method):
+    """Returns the value, as one of a subclass whose method of that name hangs first."""
+    base = type(value)
+
+    def hang_first(*arguments):
+        hang()
+        return getattr(base, method)(*arguments)
+
+    return type("Hanging", (base,), {method: hang_first})(value)
+
+
+def slow_down_the_glue(seconds):
+    """From now on, each function of the cross-check's own takes this long when it's first called."""
+    called = set()
+
+    def on_event(frame, event, _):
+        code = frame.f_code
+        if event == "call" and code.co_filename.endswith("/compiler.py") and code not in called:
+            called.add(code)
+            print(f"slowed down {code.co_name}", file=sys.stderr, flush=True)
+            time.sleep(seconds)
+
+    sys.setprofile(on_event)
+
+
 def segfault():
     signal.raise_signal(signal.SIGSEGV)
 
