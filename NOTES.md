@@ -12,7 +12,7 @@ None.
 6. After a crash, the run goes on with a compiler that's rebuilt from the same policy file.
 7. No rule is lost behind a line break in a comment.
 8. A report says that it was a sample exactly when it was one.
-9. A request that outlasts the time limit is a crash, never a disagreement, and the run goes on with a rebuilt compiler.
+9. A request on which the compiler outlasts the time limit is a crash, never a disagreement, and the run goes on with a rebuilt compiler. The limit is on the compiler's own time, and never on the cross-check's.
 10. In a summary, every request that disagreed, crashed or got bad bytecode is counted in exactly one entry, of its own kind, so the entries add up to the totals.
 11. If the run met a request that's wrongly allowed, a summary has an entry that says so, and names the line that should have denied it, if there is one.
 12. Every example in a summary failed as its entry says, and has no reduction that failed in the same way. A reduction is what's left of a request after dropping fields or lowering its hour.
@@ -42,6 +42,7 @@ None.
 - A reported role or path is quoted as in JSON. Control characters and direction marks that JSON leaves alone are escaped as bytes, such as `\xc2\x9b`.
 - Bytecode that jumps outside, runs off its end or would loop has no verdict. It's reported as bad bytecode, and not as a disagreement or a crash.
 - It's a crash if the compiler's process dies, or if it raises an exception, returns something that isn't bytecode or takes longer than `--timeout` on a request. Time suspended by Ctrl-Z doesn't count, but time frozen by SIGSTOP does.
+- An instruction that's made of the compiler's own subclasses of tuple, str or int can run its code as it's read. So reading one has a limit of its own, which is `--timeout` too.
 - The policy file is read once. Editing it during a run changes neither the direct reading nor a rebuilt compiler.
 - The first load of the policy gets three tries, as a rebuild does. A failed try is logged, and isn't a finding. If all three fail, or the compiler can't be imported to begin with, the run ends with 2.
 - In rule 15's total, a role counts each time that it's listed, even twice in one rule or in a rule that's exempt. The request that's kept for a role is the smallest that meets the rule at the chosen hours, whatever the seed. An earlier rule may still decide it.

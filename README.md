@@ -29,7 +29,7 @@ Requests are made from the policy's own roles and paths, near misses of them, ev
 
 The time grows with the number of requests, and with how many conditions are in force at each hour. With 10,000 requests and 1,000 rules that each have a role, a path and hours, we measured 7 seconds if each rule lasts two hours, about 20 if it lasts from 9 to 17, and 24 to 28 if it lasts nearly all day. Longer lists of roles or a slower machine take longer. Each crash adds about a tenth of a second, and each hang adds the whole time limit. Every request is kept in memory, at about 400 MB for a million, so a large policy has too many combinations to try them all.
 
-A request or a load of the policy that takes over 60 seconds counts as a crash. The report comes only at the end, so if the compiler hangs often, shorten that wait with `--timeout SECONDS`, from 1 to 3600.
+A request or a load of the policy counts as a crash if the compiler takes over 60 seconds on it. The cross-check's own work isn't counted. The report comes only at the end, so if the compiler hangs often, shorten that wait with `--timeout SECONDS`, from 1 to 3600.
 
 The cause of each crash goes to standard error. If the compiler can't be rebuilt, the report has what was found until then, and counts the other requests as unchecked. The exit code is 0 if every request agreed, 1 if any didn't, 2 for a bad policy or command line or a compiler that won't start, and 3 if the report couldn't be written.
 
@@ -107,4 +107,4 @@ These proofs are about what a run finds. **That the report prints those findings
 - The jumps in the compiler's bytecode are also checked on every call, as it comes back from Python. So is the form of each instruction.
 - Tests cover parsing, which requests go into a sample, the report's words and totals, and the other exit codes. A summary's entries are also compared with a slow model's.
 - Nothing in Python is proved, and nor are noticing a crash, the time limit and rebuilding. Scripts in test/ try those on a copy of the built program, with a compiler that raises, exits, segfaults, hangs or returns something that isn't bytecode. They also make it fail as it's imported, as it first loads the policy and as it's rebuilt, have it change its signals and timers, and suspend the run while it's busy.
-- Those scripts cut the limit on a hang to a few seconds. slow/hang.sh waits the default minute, so it's run by hand. A hang is ended by Python's `faulthandler` watchdog, so a compiler that canceled that could hang the run.
+- Those scripts cut the limit on a hang to a few seconds. slow/hang.sh waits the default minute, and slow/wide.sh tries a limit of one second on 10,000 rules, so they're run by hand. A hang is ended by Python's `faulthandler` watchdog, so a compiler that canceled that could hang the run.

@@ -70,14 +70,20 @@ def to_instruction(raw) -> Instruction:
     raise ValueError(f"{raw!r} isn't an instruction")
 
 
+def is_plain(raw) -> bool:
+    """Says whether it can be read without running any of the compiler's code, as a subclass may."""
+    return type(raw) is tuple and {str, int}.issuperset(map(type, raw))
+
+
 class Converter:
     """Converts programs, and remembers the tuples that programs for one policy keep repeating.
 
     A tuple is known by its id, since ("jump", 1.0) equals ("jump", 1) but isn't an instruction.
     """
 
-    def __init__(self, room: int):
+    def __init__(self, room: int, timeout: int):
         self.room = room
+        self.timeout = timeout
         self.by_id: dict[int, Instruction] = {}
         self.kept: list[tuple] = []  # While a tuple is kept, nothing else can get its id.
 
@@ -87,7 +93,12 @@ class Converter:
         if len(self.kept) >= self.room:
             self.by_id.clear()
             self.kept.clear()
-        self.by_id[id(raw)] = instruction = to_instruction(raw)
+        if is_plain(raw):
+            instruction = to_instruction(raw)
+        else:
+            with ending_if_hung(self.timeout):
+                instruction = to_instruction(raw)
+        self.by_id[id(raw)] = instruction
         self.kept.append(raw)
         return instruction
 
@@ -104,7 +115,7 @@ class Compiler:
         self.timeout = timeout
         self.older = None
         # A policy has fewer instructions than characters, apart from the last deny.
-        self.converter = Converter(room=len(source) + 1)
+        self.converter = Converter(room=len(source) + 1, timeout=timeout)
 
     @staticmethod
     def for_policy(source: str, timeout: int) -> Compiler:
@@ -124,7 +135,11 @@ class Compiler:
             if self.older is None:
                 self.load()
             with ending_if_hung(self.timeout):
-                return self.converter.to_program(self.older.compile(request))
+                code = self.older.compile(request)
+                if isinstance(code, list):
+                    code = list(code)  # A subclass may do its work as it's read.
+            # The limit is on the compiler's own time, and converting can take far longer.
+            return self.converter.to_program(code)
         except BaseException as error:
             # The exception may have left the compiler half changed. Ending the process makes it a
             # crash like any other, after which the compiler is rebuilt.

@@ -78,13 +78,13 @@ def hanging(value, method):
 
 def slow_down_the_glue(seconds):
     """From now on, each function of the cross-check's own takes this long when it's first called."""
-    called = set()
+    called = {"ending_if_hung"}  # It's under way, and is resumed only to stop the watchdog.
 
     def on_event(frame, event, _):
-        code = frame.f_code
-        if event == "call" and code.co_filename.endswith("/compiler.py") and code not in called:
-            called.add(code)
-            print(f"slowed down {code.co_name}", file=sys.stderr, flush=True)
+        file, name = frame.f_code.co_filename, frame.f_code.co_name
+        if event == "call" and file.endswith("/compiler.py") and name not in called:
+            called.add(name)
+            print(f"slowed down {name}", file=sys.stderr, flush=True)
             time.sleep(seconds)
 
     sys.setprofile(on_event)
