@@ -8,7 +8,7 @@ None.
 2. A reported disagreement is real, and a run that meets one always reports one.
 3. A reported disagreement is minimal: it's gone if I drop any field or move the hour toward zero.
 4. The interpreter refuses any program with a jump that leaves the program, and never loops forever.
-5. A request that crashes the compiler is reported as a crash, and never as a disagreement. No request is blamed for a rebuild that fails.
+5. A request that crashes the compiler is reported as a crash, and never as a disagreement. A request is reported as a crash only if the compiler failed on that very request, so none is blamed for a rebuild that fails.
 6. After a crash, the run goes on with a compiler that's rebuilt from the same policy file.
 7. No rule is lost behind a line break in a comment.
 8. A report says that it was a sample exactly when it was one.
@@ -44,6 +44,7 @@ None.
 - It's a crash if the compiler's process dies, or if it raises an exception, returns something that isn't bytecode or takes longer than `--timeout` on a request. Time suspended by Ctrl-Z doesn't count, but time frozen by SIGSTOP does.
 - An instruction that's made of the compiler's own subclasses of tuple, str or int can run its code as it's read. So reading one has a limit of its own, which is `--timeout` too.
 - The policy file is read once. Editing it during a run changes neither the direct reading nor a rebuilt compiler.
+- The compiler is rebuilt just before the next request, whether it crashed on one or died between two. A try also fails if the compiler dies before that request reaches it. A death while a request or its answer is on the way counts as that request's crash.
 - The first load of the policy gets three tries, as a rebuild does. A failed try is logged, and isn't a finding. If all three fail, or the compiler can't be imported to begin with, the run ends with 2.
 - In rule 15's total, a role counts each time that it's listed, even twice in one rule or in a rule that's exempt. The request that's kept for a role is the smallest that meets the rule at the chosen hours, whatever the seed. An earlier rule may still decide it.
 - Without `--summary`, shrinking tries up to 99 more requests than `--requests` allows, and the totals include them. No request is tried twice.

@@ -31,7 +31,7 @@ The time grows with the number of requests, and with how many conditions are in 
 
 A request or a load of the policy counts as a crash if the compiler takes over 60 seconds on it. The cross-check's own work isn't counted. The report comes only at the end, so if the compiler hangs often, shorten that wait with `--timeout SECONDS`, from 1 to 3600.
 
-The cause of each crash goes to standard error. If the compiler can't be rebuilt, the report has what was found until then, and counts the other requests as unchecked. The exit code is 0 if every request agreed, 1 if any didn't, 2 for a bad policy or command line or a compiler that won't start, and 3 if the report couldn't be written.
+The cause of each crash goes to standard error. A compiler that dies between two requests is rebuilt too, and neither is blamed. If it can't be rebuilt in three tries, the report has what was found until then, and counts the other requests as unchecked. The exit code is 0 if every request agreed, 1 if any didn't, 2 for a bad policy or command line or a compiler that won't start, and 3 if the report couldn't be written.
 
 ## Summaries
 The plain report lists every crash, and shows only one disagreement. `--summary` prints an entry for each fault in their place:
@@ -106,5 +106,5 @@ These proofs are about what a run finds. **That the report prints those findings
 ## What's only tested or checked
 - The jumps in the compiler's bytecode are also checked on every call, as it comes back from Python. So is the form of each instruction.
 - Tests cover parsing, which requests go into a sample, the report's words and totals, and the other exit codes. A summary's entries are also compared with a slow model's.
-- Nothing in Python is proved, and nor are noticing a crash, the time limit and rebuilding. Scripts in test/ try those on a copy of the built program, with a compiler that raises, exits, segfaults, hangs or returns something that isn't bytecode. They also make it fail as it's imported, as it first loads the policy and as it's rebuilt, have it change its signals and timers, and suspend the run while it's busy.
+- Nothing in Python is proved, and nor are noticing a crash, the time limit and rebuilding. Scripts in test/ try those on a copy of the built program, with a compiler that raises, exits, segfaults, hangs or returns something that isn't bytecode. They also make it fail as it's imported, as it first loads the policy and as it's rebuilt, have it die between two requests or change its signals and timers, and suspend the run while it's busy.
 - Those scripts cut the limit on a hang to a few seconds. slow/hang.sh waits the default minute, and slow/wide.sh tries a limit of one second on 10,000 rules, so they're run by hand. A hang is ended by Python's `faulthandler` watchdog, so a compiler that canceled that could hang the run.

@@ -122,6 +122,8 @@ class Compiler:
         return Compiler(source, timeout)
 
     def load(self) -> None:
+        if self.older is not None:
+            return
         try:
             with ending_if_hung(self.timeout):
                 self.older = policyc.Compiler(self.source)
@@ -129,11 +131,10 @@ class Compiler:
             print(f"loading the policy: {error!a}", file=sys.stderr, flush=True)
             raise
 
-    def compile(self, request: Request) -> list[Instruction]:
+    def compile(self, request: Request) -> list[Instruction] | None:
+        if self.older is None:
+            return None
         try:
-            # A process that ended between two calls is replaced without Stet seeing a crash.
-            if self.older is None:
-                self.load()
             with ending_if_hung(self.timeout):
                 code = self.older.compile(request)
                 if isinstance(code, list):

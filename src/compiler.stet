@@ -19,18 +19,20 @@ pub port Python {
   // This only keeps its arguments. It's called by main's own task, where a crash can't be caught.
   Compiler.for_policy(source: Str, timeout: Seconds) -> Compiler
 
-  // Has the older compiler parse that source, in a new process if the last one crashed.
+  // Has the older compiler parse that source, unless it already has. If its process has ended, this
+  // starts a new one.
   Compiler.load(self) fails glue.LibraryError
 
-  Compiler.compile(self, request: Request) -> List<Instruction>
-    guarded claim jumps_stay_inside(result)
+  // Returns none if the policy isn't loaded, because the process has ended since the last call.
+  Compiler.compile(self, request: Request) -> List<Instruction>?
+    guarded claim if result is some(code) { jumps_stay_inside(code) }
 }
 
 // `refused` means that the code had a jump that leaves the program, and `not_asked` that there was
 // no compiler left to ask.
 pub type Answer = code(List<Instruction>) | refused | crashed | not_asked
 
-// The compiler is lost once it has crashed and couldn't be rebuilt.
+// The compiler is lost once its process has ended and it couldn't be rebuilt.
 pub type Session { compiler: Compiler, is_lost: Bool = false }
 
 // After each crash, the compiler is loaded again from this same source, with the same timeout.
@@ -42,17 +44,20 @@ pub fn start(source: Str, timeout: Seconds) -> Session {
 
 pub fn Session.ask(edit self, request: Request) -> Answer {
   if @is_lost { return :not_asked }
-  answer = compile(@compiler, request)
 
-  // If the next request set off the rebuild, it would be blamed for a crash in loading.
-  if answer is :crashed {
-    load(@compiler) catch _ { @is_lost = true }
+  // The process may have ended on the last request, or silently since then. Loading is a call of
+  // its own, so that this request can't be blamed for a rebuild that fails.
+  for _ in 0..load_tries {
+    load_once(@compiler) catch _ { continue }
+    if compile(@compiler, request) is some(answer) { return answer }
   }
 
-  answer
+  @is_lost = true
+  :not_asked
 }
 
-fn compile(compiler: Compiler, request: Request) -> Answer {
+// Returns none if the request didn't reach a compiler.
+fn compile(compiler: Compiler, request: Request) -> Answer? {
   // A crash and a broken guarded claim are both panics, which only their kind tells apart.
   code = tasks.isolated(() => compiler.compile(request)) catch tasks.StopReport(_) {
     stop = runtime.last_stop() else panic("a stopped call has details")
@@ -63,7 +68,7 @@ fn compile(compiler: Compiler, request: Request) -> Answer {
     }
   }
 
-  :code(code)
+  :code(try code)
 }
 
 // If every try fails, this fails as the last one did.

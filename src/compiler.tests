@@ -34,6 +34,15 @@ test "code that jumps out of the program is refused, and isn't taken for a crash
   expect wrapping.ask(Request {}) == :refused
 }
 
+test "a compiler that keeps dying before it's asked gets three tries, and is then left alone" {
+  var session = start("", 60)
+  for _ in 0..2 { Python.compile.answer_next(none) }
+  expect session.ask(Request {}) == :code([:answer(:deny)])
+
+  for _ in 0..3 { Python.compile.answer_next(none) }
+  for _ in 0..2 { expect session.ask(Request {}) == :not_asked }
+}
+
 test "apart from its known defects, the compiler agrees with the rules" (
   written: SampleRules,
   role: Role?,
