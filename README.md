@@ -27,7 +27,7 @@ Requests are made from the policy's own roles and paths, near misses of them, ev
 
 **A sample tries every rule with every role that it lists, up to a limit.** Count the roles that each rule lists, and add up those counts. If that's at most half of `--requests`, or 5,000 by default, each rule and each of its roles gets a request that meets all of the rule's conditions. A rule that's in force at none of the chosen hours is exempt. Above that limit nothing is promised, so raise `--requests` to twice the total.
 
-The time grows with the number of requests, and with how many conditions are in force at each hour. With 10,000 requests and 1,000 rules that each have a role, a path and hours, we measured 7 seconds if each rule lasts two hours, about 20 if it lasts from 9 to 17, and 24 to 28 if it lasts nearly all day. Longer lists of roles or a slower machine take longer. Each crash adds about a tenth of a second, and each hang adds the whole time limit. Every request is kept in memory, at about 400 MB for a million, so a large policy has too many combinations to try them all.
+The time grows with the number of requests, and with how many conditions are in force at each hour. With 10,000 requests and 1,000 rules that each have a role, a path and hours, we measured 7 seconds if each rule lasts two hours, about 20 if it lasts from 9 to 17, and 24 to 28 if it lasts nearly all day. Longer lists of roles or a slower machine take longer. Choosing a sample takes about a second for 10,000 rules, and at worst grows with the square of their number. Each crash adds about a tenth of a second, and each hang adds the whole time limit. Every request is kept in memory, at about 400 MB for a million, so a large policy has too many combinations to try them all.
 
 A request or a load of the policy counts as a crash if the compiler takes over 60 seconds on it. The cross-check's own work isn't counted. The report comes only at the end, so if the compiler hangs often, shorten that wait with `--timeout SECONDS`, from 1 to 3600.
 

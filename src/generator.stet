@@ -2,6 +2,7 @@
 import random
 import ./policy { Rule, Window }
 import ./request { Hour, Request }
+import ./rivals { Rivals }
 
 pub type Count = Int where it >= 1
 
@@ -102,6 +103,17 @@ fn Choices.any_request(self, edit rng: random.Rng) -> Request {
   }
 }
 
+// `count` different requests, or all of them if there are no more than that.
+fn Choices.some_requests(self, count: Size, edit rng: random.Rng) -> List<Request> {
+  claim result.size <= count
+  claim every request in result { @hours.has(request.hour) }
+
+  if @combination_count() <= count { return @every_request() }
+  var requests = Set<Request>()
+  while requests.size < count { requests.add(@any_request(edit rng)) }
+  requests.keys()
+}
+
 // Moves a request to match the rule or just miss it, which in a large policy would hardly ever come
 // up by chance. The fields that the rule doesn't mention are left alone, and so is the hour if
 // none of the chosen ones is at an edge of the rule's.
@@ -116,28 +128,22 @@ fn Choices.aim(self, edit request: Request, rule: Rule, edit rng: random.Rng) {
   }
 }
 
-// Says whether two rules give opposite verdicts for some role and path, so that their order may
-// matter.
-fn are_rivals(one: Rule, other: Rule) -> Bool {
-  if one.verdict == other.verdict { return false }
-  if one.prefix is some(a) and other.prefix is some(b) {
-    if not a.starts_with(b) and not b.starts_with(a) { return false }
-  }
-
-  if one.roles is some(a) and other.roles is some(b) { a.any(role => b.has(role)) } else { true }
-}
-
 // Half of these requests take their other fields from one of the rule's rivals.
-fn Choices.request_near(self, rule: Rule, rules: [Rule], edit rng: random.Rng) -> Request {
+fn Choices.request_near(
+  self,
+  rules: [Rule],
+  at: Int,
+  rivals: Rivals,
+  edit rng: random.Rng,
+) -> Request {
   claim @hours.has(result.hour)
 
   var request = @any_request(edit rng)
-  if rng.chance(0.5) {
-    rivals = rules.filter(other => are_rivals(rule, other))
-    if rng.choice(rivals) is some(rival) { @aim(edit request, rival, edit rng) }
+  if rng.chance(0.5) and rivals.any_of(at, edit rng) is some(rival) {
+    @aim(edit request, rules[rival], edit rng)
   }
 
-  @aim(edit request, rule, edit rng)
+  @aim(edit request, rules[at], edit rng)
   request
 }
 
@@ -152,8 +158,9 @@ fn Choices.matching_both(self, one: Rule, other: Rule) -> Choices {
 
   var roles = Set<Text?>(), hours = List<Hour?>()
   if (one.roles else other.roles) is some(names) {
+    shared = Set.of(other.roles else names)
     for name in names {
-      if other.roles?.has(name) else true { roles.add(name) }
+      if shared.has(name) { roles.add(name) }
     }
   } else {
     roles.add(none)
@@ -174,32 +181,12 @@ fn Choices.matching_both(self, one: Rule, other: Rule) -> Choices {
   Choices { roles: roles.keys(), paths: [path], hours }
 }
 
-// Where two opposite rules both match, for up to `limit` pairs. The closest pairs come first.
-fn Choices.overlaps(self, rules: [Rule], limit: Int, edit rng: random.Rng) -> List<Choices> {
-  claim every overlap in result {
-    every hour in overlap.hours { @hours.has(hour) }
-  }
-
-  var found = List<Choices>(), starts = List.filled_by(rules.size, at => at)
-  rng.shuffle(edit starts)
-  for distance in 1..rules.size {
-    for at in starts {
-      if found.size >= limit { return found }
-      if rules.get(at + distance) is some(later) and are_rivals(rules[at], later) {
-        overlap = @matching_both(rules[at], later)
-        if overlap.combination_count() > 0 { found.push(overlap) }
-      }
-    }
-  }
-
-  found
-}
-
 // At most `count` requests whose verdict may depend on the order of two rules. Each pair of rules
 // gets an equal share.
 fn Choices.contested_requests(
   self,
   rules: [Rule],
+  rivals: Rivals,
   count: Int,
   edit rng: random.Rng,
 ) -> List<Request> {
@@ -207,11 +194,12 @@ fn Choices.contested_requests(
   claim every request in result { @hours.has(request.hour) }
 
   var requests = List<Request>()
-  contested = @overlaps(rules, count, edit rng)
-  for at, overlap in contested {
-    invariant requests.size <= if at == 0 { 0 } else { at * (count / contested.size) }
+  pairs = rivals.overlapping_pairs(count, edit rng)
+  for at, (one, other) in pairs {
+    invariant requests.size <= if at == 0 { 0 } else { at * (count / pairs.size) }
 
-    requests.append(rng.sample(overlap.every_request(), count / contested.size))
+    overlap = @matching_both(rules[one], rules[other])
+    requests.append(overlap.some_requests(count / pairs.size, edit rng))
   }
 
   requests
@@ -289,7 +277,8 @@ pub fn requests_for(
   if choices.combination_count() <= count { return choices.every_request() }
 
   var rng = random.new(seed)
-  var requests = Set.of(choices.contested_requests(rules, count / 4, edit rng))
+  rivals = Rivals.among(rules, choices.hours)
+  var requests = Set.of(choices.contested_requests(rules, rivals, count / 4, edit rng))
   if listed_roles(rules) <= count / 2 { requests.extend(choices.role_requests(rules)) }
 
   // The rules take turns. The requests near them can run out, so others are mixed in.
@@ -306,7 +295,7 @@ pub fn requests_for(
     }
 
     turn = turns.pop() else panic("the turns were just refilled")
-    requests.add(choices.request_near(rules[turn], rules, edit rng))
+    requests.add(choices.request_near(rules, turn, rivals, edit rng))
   }
 
   requests.keys()

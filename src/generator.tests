@@ -49,19 +49,6 @@ test "with any seed, a sample tries the first of 128 roles that come after 1,000
   expect requests.any(request => request.role == "u1" and request.path == "/vault/")
 }
 
-test "rules are rivals if they give opposite verdicts for some role and path" {
-  rules = parser.parse("""
-    allow role a,b path /x/
-    deny role b path /x/y
-    deny path /
-    deny role c
-    deny path /y
-    allow
-    """)
-
-  expect rules.map(other => are_rivals(rules[0], other)) == [false, true, true, false, false, false]
-}
-
 fn numbered_rules(count: Size) -> Text {
   List.filled_by(count, n => "allow role r{n}a path /p{n}/ hours 9-17\n").join("")
 }

@@ -1,4 +1,5 @@
 // These run the real main, with the real compiler, on a simulated machine.
+import sim
 import server/scenarios { CommandResult, run_command, start_command }
 
 const office: Str = embed "../examples/office.policy"
@@ -80,11 +81,13 @@ test "a sample's size leaves out the requests that shrinking added" with scenari
   })
 }
 
+// With 128 roles in a rule, every program is refused, so the report lists the whole sample.
 test "the seed chooses the sample" with scenarios {
-  with_policy(records, () => {
-    unseeded = run_command("policy -n 100")
-    expect run_command("policy -n 100 --seed 0") == unseeded
-    expect run_command("policy -n 100 --seed 1") != unseeded
+  sim.allow_panics(15)
+  with_policy("allow role {List.filled_by(128, n => "r{n}").join(",")}", () => {
+    unseeded = run_command("policy -n 5").stdout
+    expect run_command("policy -n 5 --seed 0").stdout == unseeded
+    expect run_command("policy -n 5 --seed 1").stdout != unseeded
   })
 }
 
