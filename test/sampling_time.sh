@@ -46,3 +46,7 @@ sample_few_and_many 100 2000 'n % 2' 'k' '"hours 0-24"'
 write_policy 10000 40 'n % 2' '(n * 7 + k * 3) % 200' '"hours 0-6"'
 sample 4 --hours 9-14
 sample 10019 --hours 9-14
+
+# Nor do the last few combinations take long to find, when no rule has a rival to aim at.
+write_policy 30000 4 'n % 2' 'n % 2 * 100 + (n * 7 + k * 3) % 100' '"hours 0-6"'
+sample 10019 --hours 9-14
