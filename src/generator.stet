@@ -103,6 +103,13 @@ fn Choices.any_request(self, edit rng: random.Rng) -> Request {
   }
 }
 
+// Some combination has to be missing from `requests`.
+fn Choices.add_new_request(self, edit requests: Set<Request>, edit rng: random.Rng) {
+  loop {
+    if requests.add(@any_request(edit rng)) { return }
+  }
+}
+
 // `count` different requests, or all of them if there are no more than that.
 fn Choices.some_requests(self, count: Size, edit rng: random.Rng) -> List<Request> {
   claim result.size <= count
@@ -110,7 +117,7 @@ fn Choices.some_requests(self, count: Size, edit rng: random.Rng) -> List<Reques
 
   if @combination_count() <= count { return @every_request() }
   var requests = Set<Request>()
-  while requests.size < count { requests.add(@any_request(edit rng)) }
+  while requests.size < count { @add_new_request(edit requests, edit rng) }
   requests.keys()
 }
 
@@ -281,11 +288,12 @@ pub fn requests_for(
   var requests = Set.of(choices.contested_requests(rules, rivals, count / 4, edit rng))
   if listed_roles(rules) <= count / 2 { requests.extend(choices.role_requests(rules)) }
 
-  // The rules take turns. The requests near them can run out, so others are mixed in.
+  // The rules take turns. The requests near them can run out, so others are mixed in. Each of
+  // those is new, which keeps the costly draws near a rule to about three for each request.
   var turns = List<Int>()
   while requests.size < count {
     if rules.is_empty() or rng.chance(0.25) {
-      requests.add(choices.any_request(edit rng))
+      choices.add_new_request(edit requests, edit rng)
       continue
     }
 

@@ -74,15 +74,15 @@ fn are_rivals(one: Outline, other: Outline) -> Bool {
   if one.roles is some(a) and other.roles is some(b) { have_common_item(a, b) } else { true }
 }
 
-// One of a rule's rivals, whatever their hours, each equally likely. It's none if there are none.
+// One of a rule's rivals, whatever their hours, if it has any. It's the next after a random place.
 pub fn Rivals.any_of(self, at: Int, edit rng: random.Rng) -> Int? {
-  var untried = List.filled_by(@outlines.size, other => other)
-  while not untried.is_empty() {
-    other = untried.swap_remove(rng.below(untried.size))
-    if are_rivals(@outlines[at], @outlines[other]) { return other }
+  rule = @outlines[at]
+  start = rng.below(@outlines.size)
+  if @outlines[start..].find_where(other => are_rivals(rule, other)) is some(offset) {
+    return start + offset
   }
 
-  none
+  @outlines[..start].find_where(other => are_rivals(rule, other))
 }
 
 // Up to `limit` pairs of rivals that are in force at the same hour. The closest pairs come first.

@@ -5,7 +5,7 @@ set -eu
 tests=$(dirname "$0")
 . "$tests/faulty_setup.sh"
 
-# Seconds of CPU time, which the other scripts can't use up. The slowest case takes about 3.
+# Seconds of CPU time, which the other scripts can't use up. The slowest case takes about 4.
 launch() { (ulimit -t 15; exec "$@"); }
 
 # write_policy RULES ROLES VERDICT ROLE CONDITIONS
@@ -47,6 +47,8 @@ write_policy 10000 40 'n % 2' '(n * 7 + k * 3) % 200' '"hours 0-6"'
 sample 4 --hours 9-14
 sample 10019 --hours 9-14
 
-# Nor do the last few combinations take long to find, when no rule has a rival to aim at.
-write_policy 30000 4 'n % 2' 'n % 2 * 100 + (n * 7 + k * 3) % 100' '"hours 0-6"'
-sample 10019 --hours 9-14
+# Nor do the last few combinations take long to find, when it's costly to see that a rule has no
+# rival. Both verdicts list every role, but never for the same path.
+write_policy 4000 40 'n % 2' '(n + int(n / 2)) % 2 + (n * 7 + k * 3) % 100 * 2' \
+  '"path /svc" int(n / 2) % 2 "/"'
+sample 12023 --hours 9-10
