@@ -100,11 +100,12 @@ These proofs are about what a run finds. **That the report prints those findings
 - **A summary's entries.** Every request that disagreed, crashed or got bad bytecode is counted in exactly one entry, of its own kind, so the entries add up. A disagreement's entry has the verdict and the line that the rules give it. The order of the entries is only tested.
 - **A summary's examples.** An example failed as its entry says, and none of its smaller forms failed in that way. All of them were tried, unless the compiler was lost. It's the smallest such request in its entry, and an entry lacks an example only if it has no such request. Shrinking changes no earlier outcome, and asks no request twice. How few requests it takes is only tested.
 - **Samples.** A report or a summary ends with the line about a sample exactly when there are more combinations than `--requests`, and the sample then has `--requests` requests. If it has no such line, every combination at the chosen hours was generated. It's only tested which roles and paths go into the combinations, and that no combination is counted or sampled twice.
+- **Every role of every rule.** If the listed roles add up to at most half of `--requests`, a sample has a request for each rule and each of its roles, with that role, that meets all of the rule's conditions. Only a rule that's in force at none of the chosen hours is exempt. That a run that isn't a sample has those requests too is only tested.
 - **Chosen hours.** With `--hours`, every generated request has one of those hours, in a sample too. Shrinking may still try earlier hours, or none. A report or a summary has the line `limited to hours` before its totals exactly when `--hours` was given. It's only tested that the range is read and printed rightly.
 - **The exit code.** A check ends with 0 exactly when every request agreed and the report was written.
 
 ## What's only tested or checked
 - The jumps in the compiler's bytecode are also checked on every call, as it comes back from Python. So is the form of each instruction.
-- Tests cover parsing, which requests go into a sample, the report's words and totals, and the other exit codes. A summary's entries are also compared with a slow model's.
+- Tests cover parsing, which other requests go into a sample and how long it takes to choose them, the report's words and totals, and the other exit codes. A summary's entries, and the pairs of rules that a sample favors, are also compared with a slow model's. slow/teams.sh, which is run by hand, times a sample against trying everything.
 - Nothing in Python is proved, and nor are noticing a crash, the time limit and rebuilding. Scripts in test/ try those on a copy of the built program, with a compiler that raises, exits, segfaults, hangs or returns something that isn't bytecode. They also make it fail as it's imported, as it first loads the policy and as it's rebuilt, have it die between two requests or change its signals and timers, and suspend the run while it's busy.
 - Those scripts cut the limit on a hang to a few seconds. slow/hang.sh waits the default minute, and slow/wide.sh tries a limit of one second on 10,000 rules, so they're run by hand. A hang is ended by Python's `faulthandler` watchdog, so a compiler that canceled that could hang the run.

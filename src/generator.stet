@@ -105,6 +105,10 @@ fn Choices.any_request(self, edit rng: random.Rng) -> Request {
 
 // Some combination has to be missing from `requests`.
 fn Choices.add_new_request(self, edit requests: Set<Request>, edit rng: random.Rng) {
+  claim requests.size == (old requests).size + 1
+  claim every request in old requests { requests.has(request) }
+  claim every request in requests { (old requests).has(request) or @hours.has(request.hour) }
+
   loop {
     if requests.add(@any_request(edit rng)) { return }
   }
@@ -213,12 +217,10 @@ fn Choices.contested_requests(
 }
 
 // A role counts each time that it's listed.
-fn listed_roles(rules: [Rule]) -> Int { rules.sum(rule => rule.roles?.size else 0) }
+spec fn listed_roles(rules: [Rule]) -> Int { rules.sum(rule => rule.roles?.size else 0) }
 
 spec fn is_in_force(rule: Rule, chosen: Window?) -> Bool {
-  any hour: Hour {
-    is_chosen(hour, chosen) and (if rule.hours is some(window) { window.has(hour) })
-  }
+  any hour: Hour? { is_chosen(hour, chosen) and is_chosen(hour, rule.hours) }
 }
 
 spec fn tries_each_role(requests: [Request], rule: Rule) -> Bool {
@@ -235,17 +237,53 @@ fn Choices.role_requests(self, rules: [Rule]) -> List<Request> {
   claim result.size <= listed_roles(rules)
   claim every request in result { @hours.has(request.hour) }
   claim every rule in rules {
-    if @hours.any(hour => rule.holds_at(hour)) { tries_each_role(result, rule) }
+    every hour: Hour? {
+      if @hours.has(hour) and is_chosen(hour, rule.hours) { tries_each_role(result, rule) }
+    }
   }
 
   var requests = List<Request>()
-  for rule in rules {
+  for at, rule in rules {
+    invariant requests.size <= listed_roles(rules[..at])
+
     names = rule.roles else continue
     earliest = @hours.find_where(hour => rule.holds_at(hour)) else continue
     requests.append(names.map(role => Request { role, path: rule.prefix, hour: @hours[earliest] }))
   }
 
   requests
+}
+
+// Adds requests until there are `count`, which has to be fewer than the combinations.
+fn Choices.fill(
+  self,
+  edit requests: Set<Request>,
+  count: Int,
+  rules: [Rule],
+  rivals: Rivals,
+  edit rng: random.Rng,
+) {
+  claim requests.size == max(count, (old requests).size)
+  claim every request in old requests { requests.has(request) }
+  claim every request in requests { (old requests).has(request) or @hours.has(request.hour) }
+
+  // The rules take turns. The requests near them can run out, so others are mixed in. Each of
+  // those is new, which keeps the costly draws near a rule to about three for each request.
+  var turns = List<Int>()
+  while requests.size < count {
+    if rules.is_empty() or rng.chance(0.25) {
+      @add_new_request(edit requests, edit rng)
+      continue
+    }
+
+    if turns.is_empty() {
+      turns = List.filled_by(rules.size, at => at)
+      rng.shuffle(edit turns)
+    }
+
+    turn = turns.pop() else panic("the turns were just refilled")
+    requests.add(@request_near(rules, turn, rivals, edit rng))
+  }
 }
 
 // Returns every combination of the fields' values if there are at most `count`, and otherwise that
@@ -286,27 +324,28 @@ pub fn requests_for(
   var rng = random.new(seed)
   rivals = Rivals.among(rules, choices.hours)
   var requests = Set.of(choices.contested_requests(rules, rivals, count / 4, edit rng))
-  if listed_roles(rules) <= count / 2 { requests.extend(choices.role_requests(rules)) }
+  for_roles = choices.role_requests(rules)
+  if for_roles.size <= count / 2 { requests.extend(for_roles) }
+  choices.fill(edit requests, count, rules, rivals, edit rng)
 
-  // The rules take turns. The requests near them can run out, so others are mixed in. Each of
-  // those is new, which keeps the costly draws near a rule to about three for each request.
-  var turns = List<Int>()
-  while requests.size < count {
-    if rules.is_empty() or rng.chance(0.25) {
-      choices.add_new_request(edit requests, edit rng)
-      continue
-    }
-
-    if turns.is_empty() {
-      turns = List.filled_by(rules.size, at => at)
-      rng.shuffle(edit turns)
-    }
-
-    turn = turns.pop() else panic("the turns were just refilled")
-    requests.add(choices.request_near(rules, turn, rivals, edit rng))
+  sample = requests.keys()
+  prove every request in sample { choices.hours.has(request.hour) }
+  prove if 2 * listed_roles(rules) <= count {
+    every request in for_roles { sample.has(request) }
   }
 
-  requests.keys()
+  prove every hour: Hour? { choices.hours.has(hour) == is_chosen(hour, hours) }
+  prove every rule in rules {
+    if is_in_force(rule, hours) { tries_each_role(for_roles, rule) }
+  }
+
+  prove if 2 * listed_roles(rules) <= count {
+    every rule in rules {
+      if tries_each_role(for_roles, rule) { tries_each_role(sample, rule) }
+    }
+  }
+
+  sample
 }
 
 pub fn coverage_of(rules: [Rule], requests: [Request], hours: Window? = none) -> Coverage {
