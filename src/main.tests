@@ -300,3 +300,80 @@ test "hours that a policy would refuse are a bad command line" with scenarios {
     expect result.stderr.contains("--hours")
   })
 }
+
+test "a summary has one entry for a role whose bytecode loops" with scenarios {
+  with_policy("allow role a path /p/\n".repeat(32) + "allow role u1{",b".repeat(127)}\n", () => {
+    expect run_command("policy --summary -n 2625") == CommandResult {
+      exit_code: 1,
+      stdout: """
+        bad bytecode (it would loop forever): 175 requests
+          smallest: role="u1"
+        2,625 requests: 2,450 agreed, 0 disagreed, 0 crashed, 175 got bad bytecode
+
+        """,
+    }
+  })
+}
+
+// The end of the report on a sample in which every request agreed.
+fn agreed_sample(count: Int, combinations: Int) -> Text {
+  "{count.with_noun("request", "requests")}: {count} agreed, 0 disagreed, 0 crashed, 0 got bad bytecode\n"
+    + "this was a sample of {count} out of {combinations.with_commas()} combinations; "
+    + "--requests {combinations} tries them all\n"
+}
+
+test "a sample keeps its size, whether or not it has room for every role" with scenarios {
+  count = each(1, 9, 10)
+  with_policy("allow role a,b,c path /p/ hours 9-17\ndeny role c,d hours 10-12\n", () => {
+    expect run_command("policy -n {count}") == CommandResult { stdout: agreed_sample(count, 3_150) }
+  })
+}
+
+test "a sample keeps its size if some rules are in force at none of its hours" with scenarios {
+  source = "deny role a,b hours 9-17\nallow role c,d hours 9-17\nallow role e hours 0-6\n"
+  with_policy(source, () => {
+    expect run_command("policy --hours 0-6 -n 10")
+      == CommandResult { stdout: "limited to hours 0-6\n{agreed_sample(10, 264)}" }
+  })
+}
+
+test "a sample of rules with many roles agrees under the shortest time limit" with scenarios {
+  lines = List.filled_by(12, n => {
+    roles = List.filled_by(5, k => "t{(n * 7 + k * 3) % 20}")
+    "allow role {roles.join(",")} path /svc{n}/\n"
+  })
+
+  with_policy(lines.join(""), () => {
+    expect run_command("policy -n 20 --timeout 1")
+      == CommandResult { stdout: agreed_sample(20, 128_650) }
+  })
+}
+
+test "a sample can leave out just one of the combinations at the chosen hours" with scenarios {
+  lines = List.filled_by(16, n => {
+    roles = List.filled_by(4, k => "team-{n % 2 * 10 + (n * 7 + k * 3) % 10}")
+    "{if n % 2 == 0 { "deny" } else { "allow" }} role {roles.join(",")} hours {n}-{n + 2}\n"
+  })
+
+  with_policy(lines.join(""), () => {
+    expect run_command("policy --hours 9-14 -n 829")
+      == CommandResult { stdout: "limited to hours 9-14\n{agreed_sample(829, 830)}" }
+  })
+}
+
+test "a repeated option replaces the earlier one" with scenarios {
+  with_policy("allow role admin hours 9-17\n", () => {
+    expect run_command("policy --hours 9-17 --hours 18-20") == CommandResult {
+      stdout: "limited to hours 18-20\n"
+        + "28 requests: 28 agreed, 0 disagreed, 0 crashed, 0 got bad bytecode\n",
+    }
+  })
+}
+
+test "a comma or a star in a path, and a # inside a role, are ordinary characters" with scenarios {
+  with_policy("deny path /a,/b\ndeny path /c/*\ndeny role contractor#temp\nallow\n", () => {
+    expect run_command("policy") == CommandResult {
+      stdout: "2,100 requests: 2,100 agreed, 0 disagreed, 0 crashed, 0 got bad bytecode\n",
+    }
+  })
+}
