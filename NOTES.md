@@ -28,6 +28,8 @@ None.
 - The interpreter is this command's own, so the compiler never judges its own output.
 - A zero-width character in a role or a path is accepted, and compared byte for byte.
 - A run is a sample when there are more combinations than `--requests`. The report's last line then says so, whatever was found, and even if the compiler was lost. The size that it gives is `--requests`, without the requests that shrinking added. Being a sample doesn't change the exit code.
+- Examples stay minimal, even if that leaves none in the chosen hours.
+- The report comes only at the end, however long the run. The line about a sample gives the `--requests` that tries everything, however large. A compiler that cancels the watchdog escapes `--timeout`.
 - A run doesn't give up on a compiler that keeps hanging. `--timeout` is the limit on each request and each load of the policy, after a rebuild too. Importing the compiler always gets a minute.
 
 ### Details

@@ -3,7 +3,7 @@
 An older Python compiler turns access policies into filter bytecode. This command loads a policy into it, generates many requests, and for each one compares the bytecode's verdict with a direct reading of the rules. It reports the smallest request where they disagree, and rebuilds the compiler whenever it crashes.
 
 ## Running it
-Build it with `stet build`, which needs Python 3.11 or later and a C compiler. Keep tmp/main.foreign beside the program.
+Build it with `stet build`, which needs Python 3.11 or later and a C compiler. Keep tmp/main.foreign beside the program. Building again spoils a check that's under way, unless that runs from a copy of both.
 
     $ tmp/main examples/records.policy
     smallest disagreement: role="auditor" path="/records/medical/" hour=9
@@ -23,7 +23,7 @@ Requests are made from the policy's own roles and paths, near misses of them, ev
     50 requests: 50 agreed, 0 disagreed, 0 crashed, 0 got bad bytecode
     this was a sample of 50 out of 7,225 combinations; --requests 7225 tries them all
 
-`--requests N` changes the number, and `--seed N` the sample. Up to a quarter of a sample goes to requests that match both an `allow` rule and a `deny` rule, beginning with the rules that are closest together.
+`--requests N` changes the number, and `--seed N` the sample. A repeated option replaces the earlier one. Up to a quarter of a sample goes to requests that match both an `allow` rule and a `deny` rule, beginning with the rules that are closest together.
 
 **A sample tries every rule with every role that it lists, up to a limit.** Count the roles that each rule lists, and add up those counts. If that's at most half of `--requests`, or 5,000 by default, each rule and each of its roles gets a request that meets all of the rule's conditions. A rule that's in force at none of the chosen hours is exempt. Above that limit nothing is promised, so raise `--requests` to twice the total.
 
@@ -31,7 +31,7 @@ The time grows with the number of requests, and with how many conditions are in 
 
 A request or a load of the policy counts as a crash if the compiler takes over 60 seconds on it. The cross-check's own work isn't counted. The report comes only at the end, so if the compiler hangs often, shorten that wait with `--timeout SECONDS`, from 1 to 3600.
 
-The cause of each crash goes to standard error. A compiler that dies between two requests is rebuilt too, and neither is blamed. If it can't be rebuilt in three tries, the report has what was found until then, and counts the other requests as unchecked. The exit code is 0 if every request agreed, 1 if any didn't, 2 for a bad policy or command line or a compiler that won't start, and 3 if the report couldn't be written.
+The cause of each crash goes to standard error. Causes can be lost if that isn't read promptly, so it's best sent to a file. A compiler that dies between two requests is rebuilt too, and neither is blamed. If it can't be rebuilt in three tries, the report has what was found until then, and counts the other requests as unchecked. The exit code is 0 if every request agreed, 1 if any didn't, 2 for a bad policy or command line or a compiler that won't start, and 3 if the report couldn't be written. Killing the command's helper process, which is its child of the same name, ends the run with 101 and no report.
 
 ## Summaries
 The plain report lists every crash, and shows only one disagreement. `--summary` prints an entry for each fault in their place:
@@ -78,6 +78,8 @@ A rule is `allow` or `deny`, and then any of three conditions, which must all ho
 | `role a,b` | one of these roles |
 | `path /docs/` | a path that begins with this text |
 | `hours 9-17` | an hour from 9 to 16. `22-6` runs past midnight, and `18-24` until it |
+
+A `,` or a `*` in a path, and a `#` inside a role, are ordinary characters. So `path /a,/b` and `path /a/*` each name one literal prefix.
 
 **Beware of zero-width characters,** such as U+200B. One in a role or a path is accepted and compared byte for byte, so a rule can miss the role or path that it seems to name. The compiler reads it in the same way, so nothing is reported.
 
