@@ -219,6 +219,7 @@ fn Choices.contested_requests(
 // A role counts each time that it's listed.
 spec fn listed_roles(rules: [Rule]) -> Int { rules.sum(rule => rule.roles?.size else 0) }
 
+// Some hour is both among the chosen ones and among the rule's.
 spec fn is_in_force(rule: Rule, chosen: Window?) -> Bool {
   any hour: Hour? { is_chosen(hour, chosen) and is_chosen(hour, rule.hours) }
 }
