@@ -9,65 +9,59 @@ fn with_policy(source: Str, scene: fn()) {
   scenarios.run(main, autostart: false, files: [("policy", source)], scene)
 }
 
+fn success(report: Str) -> CommandResult { CommandResult { stdout: report } }
+
 fn refusal(message: Str) -> CommandResult {
   CommandResult { exit_code: 2, stderr: "crosscheck: {message}\n" }
 }
 
+// The totals of a run in which every request agreed.
+fn all_agreed(count: Int) -> Text {
+  "{count.with_noun("request", "requests")}: {count.with_commas()} agreed, "
+    + "0 disagreed, 0 crashed, 0 got bad bytecode\n"
+}
+
+// The end of the report on a sample in which every request agreed.
+fn agreed_sample(count: Int, combinations: Int) -> Text {
+  all_agreed(count)
+    + "this was a sample of {count.with_commas()} out of {combinations.with_commas()} "
+    + "combinations; --requests {combinations} tries them all\n"
+}
+
 test "a policy that's compiled correctly ends with 0" with scenarios {
   with_policy(office, () => {
-    expect run_command("policy --requests 300 --seed 7") == CommandResult {
-      stdout: "300 requests: 300 agreed, 0 disagreed, 0 crashed, 0 got bad bytecode\n"
-        + "this was a sample of 300 out of 7,225 combinations; --requests 7225 tries them all\n",
-    }
+    expect run_command("policy --requests 300 --seed 7") == success(agreed_sample(300, 7_225))
   })
 }
 
 test "an empty policy is checked too" with scenarios {
-  with_policy("", () => {
-    expect run_command("policy") == CommandResult {
-      stdout: "100 requests: 100 agreed, 0 disagreed, 0 crashed, 0 got bad bytecode\n",
-    }
-  })
+  with_policy("", () => { expect run_command("policy") == success(all_agreed(100)) })
 }
 
 test "a sample has 10,000 requests unless another size is given" with scenarios {
   with_policy("allow role ab,cd,ef,gh,ij,kl,mn,op path /a/\nallow path /b/", () => {
-    expect run_command("policy") == CommandResult {
-      stdout: "10,000 requests: 10,000 agreed, 0 disagreed, 0 crashed, 0 got bad bytecode\n"
-        + "this was a sample of 10,000 out of 12,600 combinations; --requests 12600 tries them all\n",
-    }
+    expect run_command("policy") == success(agreed_sample(10_000, 12_600))
   })
 }
 
 test "a sample says that it was one, and how to try every combination" with scenarios {
   with_policy(office, () => {
-    expect run_command("policy -n 50") == CommandResult {
-      stdout: "50 requests: 50 agreed, 0 disagreed, 0 crashed, 0 got bad bytecode\n"
-        + "this was a sample of 50 out of 7,225 combinations; --requests 7225 tries them all\n",
-    }
+    expect run_command("policy -n 50") == success(agreed_sample(50, 7_225))
   })
 }
 
 test "five rules are enough for a sample that nobody asked for" with scenarios {
   with_policy(office + "allow role finance,clerk path /billing/\n", () => {
-    expect run_command("policy") == CommandResult {
-      stdout: "10,000 requests: 10,000 agreed, 0 disagreed, 0 crashed, 0 got bad bytecode\n"
-        + "this was a sample of 10,000 out of 14,850 combinations; --requests 14850 tries them all\n",
-    }
+    expect run_command("policy") == success(agreed_sample(10_000, 14_850))
   })
 }
 
 test "a run is a sample if it leaves out one combination, and not if it has them all"
     with scenarios {
   with_policy("allow\n", () => {
-    expect run_command("policy --requests 99") == CommandResult {
-      stdout: "99 requests: 99 agreed, 0 disagreed, 0 crashed, 0 got bad bytecode\n"
-        + "this was a sample of 99 out of 100 combinations; --requests 100 tries them all\n",
-    }
+    expect run_command("policy --requests 99") == success(agreed_sample(99, 100))
 
-    expect run_command("policy --requests {each(100, 101)}") == CommandResult {
-      stdout: "100 requests: 100 agreed, 0 disagreed, 0 crashed, 0 got bad bytecode\n",
-    }
+    expect run_command("policy --requests {each(100, 101)}") == success(all_agreed(100))
   })
 }
 
@@ -165,9 +159,7 @@ test "a comment after a rule can't hide the next rule" with scenarios {
 
 test "a form feed between rules, and an accent in a comment, are accepted" with scenarios {
   with_policy("# The café is open to all.\n\u{c}\nallow\n", () => {
-    expect run_command("policy --requests 100") == CommandResult {
-      stdout: "100 requests: 100 agreed, 0 disagreed, 0 crashed, 0 got bad bytecode\n",
-    }
+    expect run_command("policy --requests 100") == success(all_agreed(100))
   })
 }
 
@@ -218,10 +210,7 @@ test "an entry stays if each of its requests shrinks to another entry" with scen
 
 test "a summary of a run that finds nothing has no entries, and ends with 0" with scenarios {
   with_policy(office, () => {
-    expect run_command("policy --summary -n 50") == CommandResult {
-      stdout: "50 requests: 50 agreed, 0 disagreed, 0 crashed, 0 got bad bytecode\n"
-        + "this was a sample of 50 out of 7,225 combinations; --requests 7225 tries them all\n",
-    }
+    expect run_command("policy --summary -n 50") == success(agreed_sample(50, 7_225))
   })
 }
 
@@ -233,34 +222,25 @@ test "only the chosen hours are checked, and the report says which" with scenari
   )
 
   with_policy(source, () => {
-    expect run_command("policy --hours {hours}") == CommandResult {
-      stdout: "limited to hours {shown}\n"
-        + "{count} requests: {count} agreed, 0 disagreed, 0 crashed, 0 got bad bytecode\n",
-    }
+    expect run_command("policy --hours {hours}")
+      == success("limited to hours {shown}\n{all_agreed(count)}")
   })
 }
 
 test "a summary passes if the policy is miscompiled only at other hours" with scenarios {
   with_policy(records, () => {
-    expect run_command("policy --hours 17-24 --summary") == CommandResult {
-      stdout: "limited to hours 17-24\n"
-        + "588 requests: 588 agreed, 0 disagreed, 0 crashed, 0 got bad bytecode\n",
-    }
+    expect run_command("policy --hours 17-24 --summary")
+      == success("limited to hours 17-24\n{all_agreed(588)}")
   })
 }
 
 test "the combinations at the chosen hours decide whether a run is a sample" with scenarios {
   with_policy("allow role admin hours 9-17\n", () => {
-    expect run_command("policy --hours 8-10 -n 27") == CommandResult {
-      stdout: "limited to hours 8-10\n"
-        + "27 requests: 27 agreed, 0 disagreed, 0 crashed, 0 got bad bytecode\n"
-        + "this was a sample of 27 out of 28 combinations; --requests 28 tries them all\n",
-    }
+    expect run_command("policy --hours 8-10 -n 27")
+      == success("limited to hours 8-10\n{agreed_sample(27, 28)}")
 
-    expect run_command("policy --hours 8-10 -n 28") == CommandResult {
-      stdout: "limited to hours 8-10\n"
-        + "28 requests: 28 agreed, 0 disagreed, 0 crashed, 0 got bad bytecode\n",
-    }
+    expect run_command("policy --hours 8-10 -n 28")
+      == success("limited to hours 8-10\n{all_agreed(28)}")
   })
 }
 
@@ -315,17 +295,10 @@ test "a summary has one entry for a role whose bytecode loops" with scenarios {
   })
 }
 
-// The end of the report on a sample in which every request agreed.
-fn agreed_sample(count: Int, combinations: Int) -> Text {
-  "{count.with_noun("request", "requests")}: {count} agreed, 0 disagreed, 0 crashed, 0 got bad bytecode\n"
-    + "this was a sample of {count} out of {combinations.with_commas()} combinations; "
-    + "--requests {combinations} tries them all\n"
-}
-
 test "a sample keeps its size, whether or not it has room for every role" with scenarios {
   count = each(1, 9, 10)
   with_policy("allow role a,b,c path /p/ hours 9-17\ndeny role c,d hours 10-12\n", () => {
-    expect run_command("policy -n {count}") == CommandResult { stdout: agreed_sample(count, 3_150) }
+    expect run_command("policy -n {count}") == success(agreed_sample(count, 3_150))
   })
 }
 
@@ -333,7 +306,7 @@ test "a sample keeps its size if some rules are in force at none of its hours" w
   source = "deny role a,b hours 9-17\nallow role c,d hours 9-17\nallow role e hours 0-6\n"
   with_policy(source, () => {
     expect run_command("policy --hours 0-6 -n 10")
-      == CommandResult { stdout: "limited to hours 0-6\n{agreed_sample(10, 264)}" }
+      == success("limited to hours 0-6\n{agreed_sample(10, 264)}")
   })
 }
 
@@ -344,8 +317,7 @@ test "a sample of rules with many roles agrees under the shortest time limit" wi
   })
 
   with_policy(lines.join(""), () => {
-    expect run_command("policy -n 20 --timeout 1")
-      == CommandResult { stdout: agreed_sample(20, 128_650) }
+    expect run_command("policy -n 20 --timeout 1") == success(agreed_sample(20, 128_650))
   })
 }
 
@@ -357,23 +329,19 @@ test "a sample can leave out just one of the combinations at the chosen hours" w
 
   with_policy(lines.join(""), () => {
     expect run_command("policy --hours 9-14 -n 829")
-      == CommandResult { stdout: "limited to hours 9-14\n{agreed_sample(829, 830)}" }
+      == success("limited to hours 9-14\n{agreed_sample(829, 830)}")
   })
 }
 
 test "a repeated option replaces the earlier one" with scenarios {
   with_policy("allow role admin hours 9-17\n", () => {
-    expect run_command("policy --hours 9-17 --hours 18-20") == CommandResult {
-      stdout: "limited to hours 18-20\n"
-        + "28 requests: 28 agreed, 0 disagreed, 0 crashed, 0 got bad bytecode\n",
-    }
+    expect run_command("policy --hours 9-17 --hours 18-20")
+      == success("limited to hours 18-20\n{all_agreed(28)}")
   })
 }
 
 test "a comma or a star in a path, and a # inside a role, are ordinary characters" with scenarios {
   with_policy("deny path /a,/b\ndeny path /c/*\ndeny role contractor#temp\nallow\n", () => {
-    expect run_command("policy") == CommandResult {
-      stdout: "2,100 requests: 2,100 agreed, 0 disagreed, 0 crashed, 0 got bad bytecode\n",
-    }
+    expect run_command("policy") == success(all_agreed(2_100))
   })
 }
