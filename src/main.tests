@@ -28,61 +28,10 @@ fn agreed_sample(count: Int, combinations: Int) -> Text {
     + "combinations; --requests {combinations} tries them all\n"
 }
 
-test "a policy that's compiled correctly ends with 0" with scenarios {
-  with_policy(office, () => {
-    expect run_command("policy --requests 300 --seed 7") == success(agreed_sample(300, 7_225))
-  })
-}
+// ---- The plain report ----
 
 test "an empty policy is checked too" with scenarios {
   with_policy("", () => { expect run_command("policy") == success(all_agreed(100)) })
-}
-
-test "a sample has 10,000 requests unless another size is given" with scenarios {
-  with_policy("allow role ab,cd,ef,gh,ij,kl,mn,op path /a/\nallow path /b/", () => {
-    expect run_command("policy") == success(agreed_sample(10_000, 12_600))
-  })
-}
-
-test "a sample says that it was one, and how to try every combination" with scenarios {
-  with_policy(office, () => {
-    expect run_command("policy -n 50") == success(agreed_sample(50, 7_225))
-  })
-}
-
-test "five rules are enough for a sample that nobody asked for" with scenarios {
-  with_policy(office + "allow role finance,clerk path /billing/\n", () => {
-    expect run_command("policy") == success(agreed_sample(10_000, 14_850))
-  })
-}
-
-test "a run is a sample if it leaves out one combination, and not if it has them all"
-    with scenarios {
-  with_policy("allow\n", () => {
-    expect run_command("policy --requests 99") == success(agreed_sample(99, 100))
-
-    expect run_command("policy --requests {each(100, 101)}") == success(all_agreed(100))
-  })
-}
-
-test "a sample's size leaves out the requests that shrinking added" with scenarios {
-  with_policy(records, () => {
-    result = run_command("policy -n 100")
-    [_, _, totals, notice] = result.stdout.lines() else panic("the report has four lines")
-    expect totals.cut(' ').0.to_int() is some(tried) and tried > 100
-    expect notice
-      == "this was a sample of 100 out of 2,100 combinations; --requests 2100 tries them all"
-  })
-}
-
-// With 128 roles in a rule, every program is refused, so the report lists the whole sample.
-test "the seed chooses the sample" with scenarios {
-  sim.allow_panics(15)
-  with_policy("allow role {List.filled_by(128, n => "r{n}").join(",")}", () => {
-    unseeded = run_command("policy -n 5").stdout
-    expect run_command("policy -n 5 --seed 0").stdout == unseeded
-    expect run_command("policy -n 5 --seed 1").stdout != unseeded
-  })
 }
 
 test "a disagreement is reported in its smallest form, and ends with 1" with scenarios {
@@ -96,73 +45,6 @@ test "a disagreement is reported in its smallest form, and ends with 1" with sce
   })
 }
 
-test "a sample finds a mistake that shows only in the narrower of two rules' hours" with scenarios {
-  others = List.filled_by(30, n => "allow role r{n}a path /p{n}/\n").join("")
-  pair = "allow role auditor path /records/ hours 12-13\ndeny path /records/medical/ hours 4-21\n"
-  with_policy(pair + others, () => {
-    expect run_command("policy -n 2000").stdout.lines()[0]
-      == `smallest disagreement: role="auditor" path="/records/medical/" hour=12`
-  })
-}
-
-test "a bad policy or command line ends with 2" with scenarios {
-  with_policy("allow\nallow path docs", () => {
-    expect run_command("policy") == refusal("line 2: a path has to begin with /")
-    expect run_command("other") == refusal(`"other": no such file or folder`)
-    expect run_command("policy -n 0").exit_code == 2
-    expect run_command("").exit_code == 2
-  })
-}
-
-test "a timeout changes nothing if the compiler answers in time" with scenarios {
-  with_policy(records, () => {
-    expect run_command("policy --timeout {each(1, 5, 3600)}") == CommandResult {
-      exit_code: 1,
-      stdout: `smallest disagreement: role="auditor" path="/records/medical/" hour=9`
-        + "\n  the rules say allow (line 2), but the bytecode says deny\n"
-        + "2,100 requests: 2,084 agreed, 16 disagreed, 0 crashed, 0 got bad bytecode\n",
-    }
-  })
-}
-
-test "a timeout has to be a whole number from 1 to 3600" with scenarios {
-  value = each("0", "3601", "-1", "1.5", "5s", "soon", "99999999999999999999", "")
-  with_policy("allow\n", () => {
-    result = run_command("policy --timeout {value}")
-    expect result.exit_code == 2 and result.stdout == ""
-    expect result.stderr.contains("--timeout")
-  })
-}
-
-test "a policy whose lines end in CR alone doesn't pass as one long comment" with scenarios {
-  with_policy(records.replace("\n", "\r"), () => {
-    expect run_command("policy")
-      == refusal("line 1: a line has to end with LF or CR LF, and not CR alone")
-  })
-}
-
-const break_in_comment =
-  "a comment can't contain a form feed, a vertical tab, U+0085, U+2028 or U+2029"
-
-test "a policy with another kind of line ending doesn't pass as one long comment" with scenarios {
-  ending = each("\u{2028}", "\u{2029}", "\u{85}", "\u{b}", "\u{c}")
-  with_policy(records.replace("\n", ending), () => {
-    expect run_command("policy") == refusal("line 1: {break_in_comment}")
-  })
-}
-
-test "a comment after a rule can't hide the next rule" with scenarios {
-  with_policy("allow role admin\nallow path /public/ # for now\u{c}deny path /payroll/\n", () => {
-    expect run_command("policy") == refusal("line 2: {break_in_comment}")
-  })
-}
-
-test "a form feed between rules, and an accent in a comment, are accepted" with scenarios {
-  with_policy("# The café is open to all.\n\u{c}\nallow\n", () => {
-    expect run_command("policy --requests 100") == success(all_agreed(100))
-  })
-}
-
 test "a report that can't be written ends with 3" with scenarios {
   with_policy("", () => {
     process = start_command("policy")
@@ -170,6 +52,8 @@ test "a report that can't be written ends with 3" with scenarios {
     expect process.wait_for_exit(1m) == 3
   })
 }
+
+// ---- Summaries ----
 
 test "a summary shows the rule that wrongly lets people in, as well as a wrongful denial"
     with scenarios {
@@ -208,11 +92,98 @@ test "an entry stays if each of its requests shrinks to another entry" with scen
   })
 }
 
+test "a summary has one entry for a role whose bytecode loops" with scenarios {
+  with_policy("allow role a path /p/\n".repeat(32) + "allow role u1{",b".repeat(127)}\n", () => {
+    expect run_command("policy --summary -n 2625") == CommandResult {
+      exit_code: 1,
+      stdout: """
+        bad bytecode (it would loop forever): 175 requests
+          smallest: role="u1"
+        2,625 requests: 2,450 agreed, 0 disagreed, 0 crashed, 175 got bad bytecode
+
+        """,
+    }
+  })
+}
+
 test "a summary of a run that finds nothing has no entries, and ends with 0" with scenarios {
   with_policy(office, () => {
     expect run_command("policy --summary -n 50") == success(agreed_sample(50, 7_225))
   })
 }
+
+// ---- Samples ----
+
+test "a policy that's compiled correctly ends with 0" with scenarios {
+  with_policy(office, () => {
+    expect run_command("policy --requests 300 --seed 7") == success(agreed_sample(300, 7_225))
+  })
+}
+
+test "a sample says that it was one, and how to try every combination" with scenarios {
+  with_policy(office, () => {
+    expect run_command("policy -n 50") == success(agreed_sample(50, 7_225))
+  })
+}
+
+test "a sample has 10,000 requests unless another size is given" with scenarios {
+  with_policy("allow role ab,cd,ef,gh,ij,kl,mn,op path /a/\nallow path /b/", () => {
+    expect run_command("policy") == success(agreed_sample(10_000, 12_600))
+  })
+}
+
+test "five rules are enough for a sample that nobody asked for" with scenarios {
+  with_policy(office + "allow role finance,clerk path /billing/\n", () => {
+    expect run_command("policy") == success(agreed_sample(10_000, 14_850))
+  })
+}
+
+test "a run is a sample if it leaves out one combination, and not if it has them all"
+    with scenarios {
+  with_policy("allow\n", () => {
+    expect run_command("policy --requests 99") == success(agreed_sample(99, 100))
+
+    expect run_command("policy --requests {each(100, 101)}") == success(all_agreed(100))
+  })
+}
+
+test "a sample's size leaves out the requests that shrinking added" with scenarios {
+  with_policy(records, () => {
+    result = run_command("policy -n 100")
+    [_, _, totals, notice] = result.stdout.lines() else panic("the report has four lines")
+    expect totals.cut(' ').0.to_int() is some(tried) and tried > 100
+    expect notice
+      == "this was a sample of 100 out of 2,100 combinations; --requests 2100 tries them all"
+  })
+}
+
+test "a sample keeps its size, whether or not it has room for every role" with scenarios {
+  count = each(1, 9, 10)
+  with_policy("allow role a,b,c path /p/ hours 9-17\ndeny role c,d hours 10-12\n", () => {
+    expect run_command("policy -n {count}") == success(agreed_sample(count, 3_150))
+  })
+}
+
+// With 128 roles in a rule, every program is refused, so the report lists the whole sample.
+test "the seed chooses the sample" with scenarios {
+  sim.allow_panics(15)
+  with_policy("allow role {List.filled_by(128, n => "r{n}").join(",")}", () => {
+    unseeded = run_command("policy -n 5").stdout
+    expect run_command("policy -n 5 --seed 0").stdout == unseeded
+    expect run_command("policy -n 5 --seed 1").stdout != unseeded
+  })
+}
+
+test "a sample finds a mistake that shows only in the narrower of two rules' hours" with scenarios {
+  others = List.filled_by(30, n => "allow role r{n}a path /p{n}/\n").join("")
+  pair = "allow role auditor path /records/ hours 12-13\ndeny path /records/medical/ hours 4-21\n"
+  with_policy(pair + others, () => {
+    expect run_command("policy -n 2000").stdout.lines()[0]
+      == `smallest disagreement: role="auditor" path="/records/medical/" hour=12`
+  })
+}
+
+// ---- Chosen hours ----
 
 test "only the chosen hours are checked, and the report says which" with scenarios {
   (source, hours, shown, count) = each(
@@ -244,6 +215,26 @@ test "the combinations at the chosen hours decide whether a run is a sample" wit
   })
 }
 
+test "a sample keeps its size if some rules are in force at none of its hours" with scenarios {
+  source = "deny role a,b hours 9-17\nallow role c,d hours 9-17\nallow role e hours 0-6\n"
+  with_policy(source, () => {
+    expect run_command("policy --hours 0-6 -n 10")
+      == success("limited to hours 0-6\n{agreed_sample(10, 264)}")
+  })
+}
+
+test "a sample can leave out just one of the combinations at the chosen hours" with scenarios {
+  lines = List.filled_by(16, n => {
+    roles = List.filled_by(4, k => "team-{n % 2 * 10 + (n * 7 + k * 3) % 10}")
+    "{if n % 2 == 0 { "deny" } else { "allow" }} role {roles.join(",")} hours {n}-{n + 2}\n"
+  })
+
+  with_policy(lines.join(""), () => {
+    expect run_command("policy --hours 9-14 -n 829")
+      == success("limited to hours 9-14\n{agreed_sample(829, 830)}")
+  })
+}
+
 // Each hour has 84 combinations, and shrinking tries 52 more: 4 at each earlier hour and with none.
 test "a disagreement is still minimal, even if that takes it out of the chosen hours"
     with scenarios {
@@ -272,41 +263,16 @@ test "a disagreement that needs no hour is reported without one" with scenarios 
   })
 }
 
-test "hours that a policy would refuse are a bad command line" with scenarios {
-  value = each("9-9", "22-0", "9-25", "24-3", "9", "9-", "-9", "+9-17", "1-2-3", "noon", "")
-  with_policy("allow role admin hours 9-17\n", () => {
-    result = run_command("policy --hours {value}")
-    expect result.exit_code == 2 and result.stdout == ""
-    expect result.stderr.contains("--hours")
-  })
-}
+// ---- The time limit ----
 
-test "a summary has one entry for a role whose bytecode loops" with scenarios {
-  with_policy("allow role a path /p/\n".repeat(32) + "allow role u1{",b".repeat(127)}\n", () => {
-    expect run_command("policy --summary -n 2625") == CommandResult {
+test "a timeout changes nothing if the compiler answers in time" with scenarios {
+  with_policy(records, () => {
+    expect run_command("policy --timeout {each(1, 5, 3600)}") == CommandResult {
       exit_code: 1,
-      stdout: """
-        bad bytecode (it would loop forever): 175 requests
-          smallest: role="u1"
-        2,625 requests: 2,450 agreed, 0 disagreed, 0 crashed, 175 got bad bytecode
-
-        """,
+      stdout: `smallest disagreement: role="auditor" path="/records/medical/" hour=9`
+        + "\n  the rules say allow (line 2), but the bytecode says deny\n"
+        + "2,100 requests: 2,084 agreed, 16 disagreed, 0 crashed, 0 got bad bytecode\n",
     }
-  })
-}
-
-test "a sample keeps its size, whether or not it has room for every role" with scenarios {
-  count = each(1, 9, 10)
-  with_policy("allow role a,b,c path /p/ hours 9-17\ndeny role c,d hours 10-12\n", () => {
-    expect run_command("policy -n {count}") == success(agreed_sample(count, 3_150))
-  })
-}
-
-test "a sample keeps its size if some rules are in force at none of its hours" with scenarios {
-  source = "deny role a,b hours 9-17\nallow role c,d hours 9-17\nallow role e hours 0-6\n"
-  with_policy(source, () => {
-    expect run_command("policy --hours 0-6 -n 10")
-      == success("limited to hours 0-6\n{agreed_sample(10, 264)}")
   })
 }
 
@@ -321,15 +287,32 @@ test "a sample of rules with many roles agrees under the shortest time limit" wi
   })
 }
 
-test "a sample can leave out just one of the combinations at the chosen hours" with scenarios {
-  lines = List.filled_by(16, n => {
-    roles = List.filled_by(4, k => "team-{n % 2 * 10 + (n * 7 + k * 3) % 10}")
-    "{if n % 2 == 0 { "deny" } else { "allow" }} role {roles.join(",")} hours {n}-{n + 2}\n"
-  })
+// ---- The command line ----
 
-  with_policy(lines.join(""), () => {
-    expect run_command("policy --hours 9-14 -n 829")
-      == success("limited to hours 9-14\n{agreed_sample(829, 830)}")
+test "a bad policy or command line ends with 2" with scenarios {
+  with_policy("allow\nallow path docs", () => {
+    expect run_command("policy") == refusal("line 2: a path has to begin with /")
+    expect run_command("other") == refusal(`"other": no such file or folder`)
+    expect run_command("policy -n 0").exit_code == 2
+    expect run_command("").exit_code == 2
+  })
+}
+
+test "a timeout has to be a whole number from 1 to 3600" with scenarios {
+  value = each("0", "3601", "-1", "1.5", "5s", "soon", "99999999999999999999", "")
+  with_policy("allow\n", () => {
+    result = run_command("policy --timeout {value}")
+    expect result.exit_code == 2 and result.stdout == ""
+    expect result.stderr.contains("--timeout")
+  })
+}
+
+test "hours that a policy would refuse are a bad command line" with scenarios {
+  value = each("9-9", "22-0", "9-25", "24-3", "9", "9-", "-9", "+9-17", "1-2-3", "noon", "")
+  with_policy("allow role admin hours 9-17\n", () => {
+    result = run_command("policy --hours {value}")
+    expect result.exit_code == 2 and result.stdout == ""
+    expect result.stderr.contains("--hours")
   })
 }
 
@@ -337,6 +320,37 @@ test "a repeated option replaces the earlier one" with scenarios {
   with_policy("allow role admin hours 9-17\n", () => {
     expect run_command("policy --hours 9-17 --hours 18-20")
       == success("limited to hours 18-20\n{all_agreed(28)}")
+  })
+}
+
+// ---- The policy file ----
+
+test "a policy whose lines end in CR alone doesn't pass as one long comment" with scenarios {
+  with_policy(records.replace("\n", "\r"), () => {
+    expect run_command("policy")
+      == refusal("line 1: a line has to end with LF or CR LF, and not CR alone")
+  })
+}
+
+const break_in_comment =
+  "a comment can't contain a form feed, a vertical tab, U+0085, U+2028 or U+2029"
+
+test "a policy with another kind of line ending doesn't pass as one long comment" with scenarios {
+  ending = each("\u{2028}", "\u{2029}", "\u{85}", "\u{b}", "\u{c}")
+  with_policy(records.replace("\n", ending), () => {
+    expect run_command("policy") == refusal("line 1: {break_in_comment}")
+  })
+}
+
+test "a comment after a rule can't hide the next rule" with scenarios {
+  with_policy("allow role admin\nallow path /public/ # for now\u{c}deny path /payroll/\n", () => {
+    expect run_command("policy") == refusal("line 2: {break_in_comment}")
+  })
+}
+
+test "a form feed between rules, and an accent in a comment, are accepted" with scenarios {
+  with_policy("# The café is open to all.\n\u{c}\nallow\n", () => {
+    expect run_command("policy --requests 100") == success(all_agreed(100))
   })
 }
 
