@@ -1,9 +1,10 @@
 # Copies the built program, $PROGRAM, to this folder, and puts faulty_compiler.py in front of the
 # copy's compiler. A script sets $tests to the folder of this file, and then sources it.
+. "$tests/helpers.sh"
 
 cp -R "$PROGRAM" "$PROGRAM.foreign" .
-faulty=./$(basename "$PROGRAM")
-compiler=$(echo "$faulty".foreign/src.compiler.*/project)
+PROGRAM=./$(basename "$PROGRAM")
+compiler=$(echo "$PROGRAM".foreign/src.compiler.*/project)
 rm -rf "$compiler/__pycache__"
 mv "$compiler/policyc.py" "$compiler/real_policyc.py"
 cp "$tests/faulty_compiler.py" "$compiler/policyc.py"
@@ -22,15 +23,12 @@ shorten_hang_limit() {
   rm -rf "$glue/__pycache__"
 }
 
-# A script may define this again, to start the program in another way.
-launch() { "$@"; }
-
 # check REQUEST LOAD...
 # Checks the file `policy`, and saves what's printed in the files out and err. The arguments are
 # Python expressions: what the compiler does for the request hour=3, and then what it does as it's
 # loaded for the first time, the second and so on. The last of those repeats.
 check() {
-  trying="$*"
+  faults="$*"
   printf '%s\n' "$1" > "$compiler/on_request"
   shift
 
@@ -38,23 +36,16 @@ check() {
   for load in "$@"; do printf '%s\n' "$load" >&3; done
   for _ in $(seq 200); do printf '%s\n' "$load" >&3; done
 
-  code=0
-  launch "$faulty" policy $options > out 2> err 3>&- || code=$?
+  run policy $options 3>&-
   exec 3>&-
-}
-
-fail() {
-  printf 'with %s: %s\n' "$trying" "$1"
-  tail err
-  exit 1
+  trying="$trying and $faults"
 }
 
 # expect CODE CAUSE
 # The last check ended with this code, printed just what's on standard input, and logged this cause.
 expect() {
-  [ "$code" = "$1" ] || fail "expected exit code $1, but got $code"
-  diff - out || fail "the report is wrong"
-  grep -qF "$2" err || fail "the log doesn't say: $2"
+  expect_report "$1"
+  expect_log "$2"
 }
 
 # Only the one request crashed, and a rebuilt compiler answered the rest.

@@ -1,6 +1,7 @@
 #!/bin/sh
 # Runs the built program, $PROGRAM, with --hours, on 1,000 rules that include a night shift.
 set -eu
+. "$(dirname "$0")/helpers.sh"
 
 # The miscompiled pair names no hours, and a whole day's check would crash at hour 23.
 awk 'BEGIN {
@@ -11,16 +12,13 @@ awk 'BEGIN {
   }
 }' > policy
 
-code=0
-"$PROGRAM" policy --hours 9-23 --summary > out 2> err || code=$?
-cat out err
-[ "$code" = 1 ]
-[ "$(grep -c IndexError err)" = 0 ]
-sed -E 's/: [0-9,]+ requests?$//' out | head -n -2 > entries
-diff - entries <<'END'
+run policy --hours 9-23 --summary
+expect_code 1
+expect_count 0 IndexError err
+expect_entries <<'END'
 wrongly allowed (line 702)
   smallest: role="clerk" path="/vault/forms/"
 limited to hours 9-23
 END
-grep -q ' 0 crashed, 0 got bad bytecode$' out
+expect_line '.* 0 crashed, 0 got bad bytecode'
 tail -n 1 out | grep -q '^this was a sample of 10,000 out of '

@@ -1,6 +1,7 @@
 #!/bin/sh
 # Runs the built program, $PROGRAM, on a policy of 1,000 rules, in which one pair is miscompiled.
 set -eu
+. "$(dirname "$0")/helpers.sh"
 
 awk 'BEGIN {
   for (n = 0; n < 998; n++) {
@@ -9,13 +10,11 @@ awk 'BEGIN {
   }
 }' > policy
 
-code=0
-"$PROGRAM" policy > out || code=$?
-cat out
-[ "$code" = 1 ]
-grep -qx 'smallest disagreement: role="clerk" path="/vault/forms/" hour=5' out
-grep -qx '  the rules say deny (line 701), but the bytecode says allow' out
-grep -q ' 0 crashed, 0 got bad bytecode$' out
+run policy
+expect_code 1
+expect_line 'smallest disagreement: role="clerk" path="/vault/forms/" hour=5'
+expect_line '  the rules say deny (line 701), but the bytecode says allow'
+expect_line '.* 0 crashed, 0 got bad bytecode'
 tail -n 1 out | grep -qx 'this was a sample of 10,000 out of [0-9,]* combinations; --requests [0-9]* tries them all'
 
 # With two more miscompiled pairs, line 1 has hundreds of requests that each shrink to line 3's.
@@ -25,12 +24,9 @@ tail -n 1 out | grep -qx 'this was a sample of 10,000 out of [0-9,]* combination
   cat policy
 } > faults
 
-code=0
-"$PROGRAM" faults --summary > out || code=$?
-cat out
-[ "$code" = 1 ]
-sed -E 's/: [0-9,]+ requests?$//' out | head -n -2 > entries
-diff - entries <<'END'
+run faults --summary
+expect_code 1
+expect_entries <<'END'
 wrongly allowed (line 1)
   each shrinks to a disagreement in another entry
 wrongly allowed (line 705)

@@ -39,5 +39,5 @@ malformed '[("jump", n) for n in [*range(100), 0.0]]' "isn't an instruction"
 
 # The largest offset is still bytecode, so it's no crash.
 check '[("jump", 2**63 - 1), ("allow",)]' None
-[ "$code" = 1 ] || fail "expected exit code 1, but got $code"
-grep -qx 'bad bytecode: hour=3: a jump leaves the program' out || fail "it isn't bad bytecode"
+expect_code 1
+expect_line 'bad bytecode: hour=3: a jump leaves the program'

@@ -26,7 +26,7 @@ check 'segfault()' None 'work()' 'throw()'; expect_one_crash 'it was resumed'
 
 # A compiler that dies between two calls is rebuilt, and no request is blamed.
 check 'threading.Timer(1, os._exit, [5]).start() or work()' None; expect_no_crash
-grep -qF 'exited with code 5' err || fail "it didn't die"
+expect_log 'exited with code 5'
 check 'threading.Timer(1, os._exit, [5]).start() or work()' None 'throw()' None; expect_no_crash
 
 echo 'work()' > "$compiler/on_import"

@@ -23,7 +23,7 @@ sample() {
   options="--summary --requests $*"
   check None 'setattr(Compiler, "compile", lambda *_: segfault())' 'throw()'
   trying="$shape and $options"
-  [ "$code" = 1 ] || fail "expected exit code 1, but got $code"
+  expect_code 1
   tr -d , < out | grep -q "^this was a sample of $1 out of " || fail "it isn't that sample"
 }
 

@@ -1,27 +1,22 @@
 #!/bin/sh
 # Runs the built program, $PROGRAM, with --summary, against the real compiler.
 set -eu
-
-# Summarizes the file `policy`, which has to end with 1 and print just what's on standard input.
-expect_summary() {
-  code=0
-  "$PROGRAM" policy --summary > out 2> err || code=$?
-  [ "$code" = 1 ] || { echo "expected exit code 1, but got $code"; tail err; exit 1; }
-  diff - out
-}
+. "$(dirname "$0")/helpers.sh"
 
 # roles NAME COUNT
 roles() { yes "$1" | head -n "$2" | paste -s -d , -; }
 
 echo 'allow hours 22-6' > policy
-expect_summary <<'END'
+run policy --summary
+expect_report 1 <<'END'
 crashed: 4 requests
   smallest: hour=23
 100 requests: 96 agreed, 0 disagreed, 4 crashed, 0 got bad bytecode
 END
 
 printf 'allow path /wards/ hours 20-7\ndeny  path /wards/icu/\n' > policy
-expect_summary <<'END'
+run policy --summary
+expect_report 1 <<'END'
 wrongly denied (line 1): 40 requests
   smallest: path="/wards/icu/" hour=0
 crashed: 24 requests
@@ -35,7 +30,8 @@ allow role $(roles a 128) hours 0-2
 allow path /d/ hours 9-17
 deny  path /d/e/
 END
-expect_summary <<'END'
+run policy --summary
+expect_report 1 <<'END'
 wrongly denied (line 2): 96 requests
   smallest: path="/d/e/" hour=9
   no smaller form of it disagrees, but 6 of 21 got no verdict
@@ -48,7 +44,8 @@ cat > policy <<END
 deny role $(roles x 127)
 allow role c,b,$(roles a 127)
 END
-expect_summary <<'END'
+run policy --summary
+expect_report 1 <<'END'
 bad bytecode (it would loop forever): 50 requests
   smallest: role="b"
 bad bytecode (it would loop forever): 50 requests
@@ -61,7 +58,8 @@ allow role x
 deny role $(roles y 124)
 deny role b,$(roles a 127) path /p/
 END
-expect_summary <<'END'
+run policy --summary
+expect_report 1 <<'END'
 wrongly allowed (line 3): 50 requests
   each shrinks to a disagreement in another entry
 wrongly allowed (no rule matches): 125 requests
@@ -71,11 +69,13 @@ END
 
 # In a sample, the crashes that have one cause are shrunk to it by crashing just once more.
 echo 'allow role nurse,porter path /wards/ hours 20-7' > policy
-sampled=$("$PROGRAM" policy -n 400 2> err | grep -c '^crash: ')
-[ "$sampled" -gt 1 ]
-"$PROGRAM" policy -n 400 --summary 2> err | sed '3,$d' > out
-diff - out <<END
+run policy -n 400
+sampled=$(grep -c '^crash: ' out)
+[ "$sampled" -gt 1 ] || fail "the sample should have several crashes"
+run policy -n 400 --summary
+sed -i '3,$d' out
+expect_report 1 <<END
 crashed: $((sampled + 1)) requests
   smallest: hour=23
 END
-[ "$(grep -c IndexError err)" = $((sampled + 1)) ]
+expect_count $((sampled + 1)) IndexError err

@@ -14,7 +14,7 @@ crash: role="" hour=5
 crash: role="" path="" hour=5
 100 requests: 96 agreed, 0 disagreed, 4 crashed, 0 got bad bytecode
 END
-[ "$(grep -cF 'Timeout (0:00:01)!' err)" = 4 ] || fail "a hang had another limit"
+expect_count 4 'Timeout (0:00:01)!' err
 
 # The first load has that limit, and so does a rebuild.
 check None 'hang(3)'; expect 2 'Timeout (0:00:01)!' < /dev/null
