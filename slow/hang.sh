@@ -16,7 +16,5 @@ expect_one_crash 'Timeout (0:01:00)!'
 
 options='--timeout 3600'
 check 'work(65)' None
-expect 0 busy <<'END'
-100 requests: 100 agreed, 0 disagreed, 0 crashed, 0 got bad bytecode
-END
+expect_no_crash busy
 echo passed

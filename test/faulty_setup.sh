@@ -48,6 +48,15 @@ expect() {
   expect_log "$2"
 }
 
+# expect_no_crash CAUSE
+# Every request agreed.
+expect_no_crash() {
+  expect 0 "$1" <<'END'
+100 requests: 100 agreed, 0 disagreed, 0 crashed, 0 got bad bytecode
+END
+}
+
+# expect_one_crash CAUSE
 # Only the one request crashed, and a rebuilt compiler answered the rest.
 expect_one_crash() {
   expect 1 "$1" <<'END'

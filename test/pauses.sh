@@ -7,15 +7,9 @@ shorten_hang_limit
 
 launch() { python3 "$tests/pause.py" "$stop" "$@"; }
 
-expect_no_crash() {
-  expect 0 'it was resumed' <<'END'
-100 requests: 100 agreed, 0 disagreed, 0 crashed, 0 got bad bytecode
-END
-}
-
 # Ctrl-Z, and a job in the background that reads from the terminal or writes to it.
 for stop in SIGTSTP SIGTTIN SIGTTOU; do
-  check 'work()' None; expect_no_crash
+  check 'work()' None; expect_no_crash 'it was resumed'
 done
 
 # Nor does it matter what the compiler is busy with: its first load, a rebuild or its import.
@@ -25,9 +19,9 @@ check 'segfault()' 'work()' 'throw()' 'throw()' None; expect_one_crash 'it was r
 check 'segfault()' None 'work()' 'throw()'; expect_one_crash 'it was resumed'
 
 # A compiler that dies between two calls is rebuilt, and no request is blamed.
-check 'threading.Timer(1, os._exit, [5]).start() or work()' None; expect_no_crash
+check 'threading.Timer(1, os._exit, [5]).start() or work()' None; expect_no_crash 'it was resumed'
 expect_log 'exited with code 5'
-check 'threading.Timer(1, os._exit, [5]).start() or work()' None 'throw()' None; expect_no_crash
+check 'threading.Timer(1, os._exit, [5]).start() or work()' None 'throw()' None; expect_no_crash 'it was resumed'
 
 echo 'work()' > "$compiler/on_import"
 check 'segfault()' None; expect_one_crash 'it was resumed'

@@ -10,18 +10,12 @@ shorten_hang_limit
 launch() { python3 "$tests/pause.py" SIGTSTP "$@"; }
 die_idle='threading.Timer(1, os._exit, [5]).start() or work()'
 
-expect_no_crash() {
-  expect 0 'exited with code 5' <<'END'
-100 requests: 100 agreed, 0 disagreed, 0 crashed, 0 got bad bytecode
-END
-}
-
 # try_rebuilds STEP...
 # These steps start the first compiler. After them, two tries fail, and then three do.
 try_rebuilds() {
   for fault in 'throw()' 'segfault()'; do
     check 'segfault()' "$@" "$fault" "$fault" None; expect_one_crash 'killed by signal 11'
-    check "$die_idle" "$@" "$fault" "$fault" None; expect_no_crash
+    check "$die_idle" "$@" "$fault" "$fault" None; expect_no_crash 'exited with code 5'
 
     check 'segfault()' "$@" "$fault" "$fault" "$fault" None
     expect 1 'killed by signal 11' <<'END'

@@ -23,13 +23,9 @@ check 'segfault()' None 'hang(3)' None; expect_one_crash 'Timeout (0:00:01)!'
 # The limit is for each call, and not for the run.
 options='--timeout 3'
 check 'work(2)' 'work(2)'
-expect 0 busy <<'END'
-100 requests: 100 agreed, 0 disagreed, 0 crashed, 0 got bad bytecode
-END
+expect_no_crash busy
 
 # The compiler gives a long program at once. It takes the cross-check seconds to read.
 options='--timeout 1'
 check 'work(0) + [("jump", n) for n in range(100)] * 10_000 + [("deny",)] * 100' None
-expect 0 busy <<'END'
-100 requests: 100 agreed, 0 disagreed, 0 crashed, 0 got bad bytecode
-END
+expect_no_crash busy
