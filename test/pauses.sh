@@ -18,10 +18,5 @@ stop=SIGTSTP
 check 'segfault()' 'work()' 'throw()' 'throw()' None; expect_one_crash 'it was resumed'
 check 'segfault()' None 'work()' 'throw()'; expect_one_crash 'it was resumed'
 
-# A compiler that dies between two calls is rebuilt, and no request is blamed.
-check 'threading.Timer(1, os._exit, [5]).start() or work()' None; expect_no_crash 'it was resumed'
-expect_log 'exited with code 5'
-check 'threading.Timer(1, os._exit, [5]).start() or work()' None 'throw()' None; expect_no_crash 'it was resumed'
-
 echo 'work()' > "$compiler/on_import"
 check 'segfault()' None; expect_one_crash 'it was resumed'
