@@ -1,12 +1,7 @@
 #!/bin/sh
 # Waits the default 60 seconds for a compiler that hangs, and longer for one that's given longer.
-# Run it from the project's top, after `stet build`.
 set -eu
-tests=$PWD/test
-PROGRAM=$PWD/tmp/main
-scratch=$(mktemp -d)
-trap 'rm -rf "$scratch"' EXIT
-cd "$scratch"
+. "$(dirname "$0")/setup.sh"
 . "$tests/faulty_setup.sh"
 
 started=$(date +%s)
