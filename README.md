@@ -108,6 +108,6 @@ These proofs are about what a run finds. **That the report prints those findings
 
 ## What's only tested or checked
 - The jumps in the compiler's bytecode are also checked on every call, as it comes back from Python. So is the form of each instruction.
-- Tests cover parsing, which other requests go into a sample and how long it takes to choose them, the report's words and totals, and the other exit codes. A summary's entries, and the pairs of rules that a sample favors, are also compared with a slow model's. slow/teams.sh, which is run by hand, times a sample against trying everything.
+- Tests cover parsing, which other requests go into a sample and how long it takes to choose them, the report's words and totals, and the other exit codes. A summary's entries, and the pairs of rules that a sample favors, are also compared with a slow model's. slow/nearly_whole_sample_time.sh, which is run by hand, times a sample against trying everything.
 - Nothing in Python is proved, and nor are noticing a crash, the time limit and rebuilding. Scripts in test/ try those on a copy of the built program, with a compiler that raises, exits, segfaults, hangs or returns something that isn't bytecode. They also make it fail as it's imported, as it first loads the policy and as it's rebuilt, have it die between two requests or change its signals and timers, and suspend the run while it's busy.
-- Those scripts cut the limit on a hang to a few seconds. slow/hang.sh waits the default minute, and slow/wide.sh tries a limit of one second on 10,000 rules, so they're run by hand. A hang is ended by Python's `faulthandler` watchdog, so a compiler that canceled that could hang the run.
+- Those scripts cut the limit on a hang to a few seconds. slow/hang.sh waits the default minute, and slow/large_policy_timeout.sh tries a limit of one second on 10,000 rules, so they're run by hand. A hang is ended by Python's `faulthandler` watchdog, so a compiler that canceled that could hang the run.
