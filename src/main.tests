@@ -45,6 +45,57 @@ test "a disagreement is reported in its smallest form, and ends with 1" with sce
   })
 }
 
+test "of two disagreements of the same size, the plain report shows the one that was tried first"
+    with scenarios {
+  with_policy(
+    "deny role zed,amy path /billing/\nallow path /billing/invoices/ hours 8-18\n",
+    () => {
+      expect run_command("policy") == CommandResult {
+        exit_code: 1,
+        stdout: """
+          smallest disagreement: role="zed" path="/billing/invoices/" hour=8
+            the rules say deny (line 1), but the bytecode says allow
+          3,600 requests: 3,560 agreed, 40 disagreed, 0 crashed, 0 got bad bytecode
+
+          """,
+      }
+    },
+  )
+}
+
+test "the plain report lists requests of the same size in the order that they were tried"
+    with scenarios {
+  with_policy("deny role x{",x".repeat(126)}\nallow role c,b{",a".repeat(127)}\n", () => {
+    expect run_command("policy --hours 9-10") == CommandResult {
+      exit_code: 1,
+      stdout: """
+        bad bytecode: role="c" hour=9: it would loop forever
+        bad bytecode: role="b" hour=9: it would loop forever
+        bad bytecode: role="c" path="" hour=9: it would loop forever
+        bad bytecode: role="b" path="" hour=9: it would loop forever
+        limited to hours 9-10
+        36 requests: 32 agreed, 0 disagreed, 0 crashed, 4 got bad bytecode
+
+        """,
+    }
+  })
+}
+
+test "a disagreement says so if no rule matches it" with scenarios {
+  source = "allow role x\ndeny role y{",y".repeat(123)}\ndeny role b{",a".repeat(127)} path /p/\n"
+  with_policy(source, () => {
+    expect run_command("policy") == CommandResult {
+      exit_code: 1,
+      stdout: """
+        smallest disagreement: role="b"
+          the rules say deny (no rule matches), but the bytecode says allow
+        3,150 requests: 2,975 agreed, 175 disagreed, 0 crashed, 0 got bad bytecode
+
+        """,
+    }
+  })
+}
+
 test "a report that can't be written ends with 3" with scenarios {
   with_policy("", () => {
     process = start_command("policy")
@@ -324,6 +375,30 @@ test "a repeated option replaces the earlier one" with scenarios {
 }
 
 // ---- The policy file ----
+
+test "a byte order mark, CR LF, tabs and comments change no rule and no line number"
+    with scenarios {
+  source =
+    "\u{feff}# Wards\r\n\r\ndeny\thours 6-20 path /wards/ # by day\r\nallow path /wards/cafe/"
+  with_policy(source, () => {
+    expect run_command("policy --hours 15-17") == CommandResult {
+      exit_code: 1,
+      stdout: """
+        smallest disagreement: path="/wards/cafe/" hour=6
+          the rules say deny (line 3), but the bytecode says allow
+        limited to hours 15-17
+        80 requests: 63 agreed, 17 disagreed, 0 crashed, 0 got bad bytecode
+
+        """,
+    }
+  })
+}
+
+test "a rule that repeats a condition is refused, with its line" with scenarios {
+  with_policy("allow role admin\n\ndeny role a path /x/ role b\n", () => {
+    expect run_command("policy") == refusal("line 3: a rule can have each condition only once")
+  })
+}
 
 test "a policy whose lines end in CR alone doesn't pass as one long comment" with scenarios {
   with_policy(records.replace("\n", "\r"), () => {

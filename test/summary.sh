@@ -14,6 +14,14 @@ crashed: 4 requests
 100 requests: 96 agreed, 0 disagreed, 4 crashed, 0 got bad bytecode
 END
 
+run policy --summary --hours 23-24
+expect_report 1 <<'END'
+crashed: 4 requests
+  smallest: hour=23
+limited to hours 23-24
+28 requests: 24 agreed, 0 disagreed, 4 crashed, 0 got bad bytecode
+END
+
 printf 'allow path /wards/ hours 20-7\ndeny  path /wards/icu/\n' > policy
 run policy --summary
 expect_report 1 <<'END'
