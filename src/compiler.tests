@@ -1,8 +1,8 @@
 // These call the real compiler. A crash would fail a test here, so scripts in test/ try those.
 import sim
 import ./bytecode
+import ./drawn_policies { Prefix, Role, DrawnRules, rules_of, source_of }
 import ./policy { Rule }
-import ./samples { Prefix, Role, SampleRules, rules_of, source_of }
 
 test "a rule becomes tests and jumps, and a program ends by denying" {
   var session = start("\u{feff}# staff\r\nallow\trole a,b path /x#1 hours 9-17 #days\r\n", 60)
@@ -44,7 +44,7 @@ test "a compiler that keeps dying before it's asked gets three tries, and is the
 }
 
 test "apart from its known defects, the compiler agrees with the rules" (
-  written: SampleRules,
+  written: DrawnRules,
   role: Role?,
   prefix: Prefix?,
 ) {

@@ -1,6 +1,6 @@
+import ./drawn_policies { Prefix, Role, DrawnRule, DrawnRules, rules_of }
 import ./parser
 import ./policy
-import ./samples { Prefix, Role, SampleRule, SampleRules, rules_of }
 
 test "a small policy gets every combination, with absent fields and near misses" {
   requests = requests_for(parser.parse("allow role café path /docs/"), 10_000, 0)
@@ -12,7 +12,7 @@ test "a small policy gets every combination, with absent fields and near misses"
 }
 
 test "there are as many requests as were asked for or exist, and no two are the same" (
-  written: SampleRules,
+  written: DrawnRules,
   extra: u8,
   seed: Int,
 ) {
@@ -81,7 +81,7 @@ fn is_told_apart(one: [Rule], other: [Rule], request: Request) -> Bool {
   policy.decide(one, request).verdict != policy.decide(other, request).verdict
 }
 
-// One of each kind of request that the sample rules can tell from the others.
+// One of each kind of request that the drawn rules can tell from the others.
 fn every_kind_of_request() -> List<Request> {
   var roles: List<Text?> = [none], paths: List<Text?> = [none]
   for role in Role.all { roles.push(role.text) }
@@ -100,9 +100,9 @@ fn every_kind_of_request() -> List<Request> {
 
 // A policy with two neighbors in their order, and the same with those two swapped.
 fn both_orders(
-  earlier: SampleRule?,
-  first: SampleRule,
-  second: SampleRule,
+  earlier: DrawnRule?,
+  first: DrawnRule,
+  second: DrawnRule,
 ) -> (List<Rule>, List<Rule>) {
   // This rule changes no verdict, but its many roles make a lucky guess unlikely.
   crowd = parser.parse("deny path /crowd role {List.filled_by(200, n => "r{n}a").join(",")}")
@@ -111,9 +111,9 @@ fn both_orders(
 }
 
 test "if swapping two neighbors changes any verdict, a sample has a request that shows it" (
-  earlier: SampleRule?,
-  first: SampleRule,
-  second: SampleRule,
+  earlier: DrawnRule?,
+  first: DrawnRule,
+  second: DrawnRule,
   seed: Int,
 ) {
   (rules, swapped) = both_orders(earlier, first, second)
@@ -144,7 +144,7 @@ fn is_during(request: Request, hours: Window) -> Bool {
 }
 
 test "with chosen hours, the combinations are those of the whole day that have one of them" (
-  written: SampleRules,
+  written: DrawnRules,
   hours: Window,
 ) {
   rules = rules_of(written)
@@ -154,7 +154,7 @@ test "with chosen hours, the combinations are those of the whole day that have o
 }
 
 test "a sample spends all of its requests on combinations at the chosen hours" (
-  written: SampleRules,
+  written: DrawnRules,
   hours: Window,
   extra: u8,
   seed: Int,
@@ -199,9 +199,9 @@ test "pairs that overlap only at other hours don't crowd out one that's further 
 }
 
 test "if swapping two neighbors changes a verdict at a chosen hour, a sample shows it" (
-  earlier: SampleRule?,
-  first: SampleRule,
-  second: SampleRule,
+  earlier: DrawnRule?,
+  first: DrawnRule,
+  second: DrawnRule,
   hours: Window,
   seed: Int,
 ) {
@@ -214,7 +214,7 @@ test "if swapping two neighbors changes a verdict at a chosen hour, a sample sho
 }
 
 test "twice as many requests as listed roles try each rule with each of its roles" (
-  written: SampleRules,
+  written: DrawnRules,
   hours: Window?,
   extra: u8?,
   seed: Int,

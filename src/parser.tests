@@ -1,6 +1,6 @@
-import ./samples { SampleRule, SampleRules, rules_of, source_of }
+import ./drawn_policies { DrawnRule, DrawnRules, rules_of, source_of }
 
-test "rules read back as they were written" (written: SampleRules) {
+test "rules read back as they were written" (written: DrawnRules) {
   rules = rules_of(written)
   expect parse(source_of(rules)) == rules
 }
@@ -91,7 +91,7 @@ table LineEnd         | text: Str {
   paragraph_separator | "\u{2029}"
 }
 
-data Line { rule: SampleRule?, has_comment: Bool, end: LineEnd }
+data Line { rule: DrawnRule?, has_comment: Bool, end: LineEnd }
 type Lines = List<Line> where it.size <= 6
 
 test "however its lines end, a policy gives all the rules that an editor shows, or is refused" (

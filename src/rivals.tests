@@ -1,7 +1,7 @@
 import random
+import ./drawn_policies { Prefix, Role, DrawnRules, rules_of }
 import ./parser
 import ./request { Request }
-import ./samples { Prefix, Role, SampleRules, rules_of }
 
 // With at most 6 rules, 100 draws come across every rival.
 fn Rivals.of_rule(self, at: Int) -> List<Int> {
@@ -26,7 +26,7 @@ test "rules are rivals if they give opposite verdicts for some role and path" {
   expect Rivals.among(rules, []).of_rule(0) == [1, 2]
 }
 
-// Tries each role and path that a sample rule can name.
+// Tries each role and path that a drawn rule can name.
 fn conflict_at(one: Rule, other: Rule, hour: Hour?) -> Bool {
   one.verdict != other.verdict and Role.all.any(role => Prefix.all.any(prefix => {
     request = Request { role: role.text, path: prefix.text, hour }
@@ -35,7 +35,7 @@ fn conflict_at(one: Rule, other: Rule, hour: Hour?) -> Bool {
 }
 
 test "a rule's rivals are those that it would conflict with if neither had hours" (
-  written: SampleRules,
+  written: DrawnRules,
 ) {
   rules = rules_of(written)
   rivals = Rivals.among(rules, [])
@@ -47,7 +47,7 @@ test "a rule's rivals are those that it would conflict with if neither had hours
 }
 
 test "the overlapping pairs are the closest of those that conflict at one of the hours" (
-  written: SampleRules,
+  written: DrawnRules,
   hours: List<Hour>,
   limit: u8,
   seed: Int,

@@ -1,4 +1,4 @@
-// Small policies for generated tests. They have few values, so that their rules often overlap.
+// Small policies for generated tests to draw. They have few values, so their rules often overlap.
 import ./policy { Rule, Window }
 import ./request { Hour, Request, Verdict }
 
@@ -16,18 +16,18 @@ pub table Prefix | text: Text {
 }
 
 pub type Roles = List<Role> where 1 <= it.size <= 3
-pub data SampleRule { verdict: Verdict, roles: Roles?, prefix: Prefix?, hours: Window? }
-pub type SampleRules = List<SampleRule> where it.size <= 6
+pub data DrawnRule { verdict: Verdict, roles: Roles?, prefix: Prefix?, hours: Window? }
+pub type DrawnRules = List<DrawnRule> where it.size <= 6
 
-pub fn rules_of(samples: [SampleRule]) -> List<Rule> {
+pub fn rules_of(written: [DrawnRule]) -> List<Rule> {
   var rules = List<Rule>()
-  for index, sample in samples {
+  for index, drawn in written {
     rules.push(Rule {
       line_number: index + 1,
-      verdict: sample.verdict,
-      roles: sample.roles.map(roles => roles.map(role => role.text)),
-      prefix: sample.prefix.map(prefix => prefix.text),
-      hours: sample.hours,
+      verdict: drawn.verdict,
+      roles: drawn.roles.map(roles => roles.map(role => role.text)),
+      prefix: drawn.prefix.map(prefix => prefix.text),
+      hours: drawn.hours,
     })
   }
 
