@@ -1,9 +1,8 @@
+import ./fake_compiler { Planted, Small, allowing, answer_giving, denying, outcomes_of }
 import ./parser
 import ./summary
-import ./summary_model { Planted, minimal_among, outcomes_of, reduces_to, requests_with }
+import ./summary_model { minimal_among, reduces_to, requests_with }
 
-const allowing: Answer = :code([:answer(:allow)])
-const denying: Answer = :code([:answer(:deny)])
 const full = Request { role: "a", path: "/b", hour: 20 }
 
 fn is_after(request: Request, bound: Int) -> Bool { request.hour is some(hour) and hour > bound }
@@ -84,25 +83,20 @@ test "a compiler that's wrong only once is still reported" {
   expect findings.smallest == full
 }
 
-// Few requests, so that a made-up compiler's mistakes are often reductions of each other.
-type EarlyHour = Hour where it <= 2
-data Small { has_role: Bool, has_path: Bool, hour: EarlyHour? }
 type Mistake = wrong | crash
 
-fn Small.request(self) -> Request {
-  Request {
-    role: if @has_role { "a" } else { none },
-    path: if @has_path { "/b" } else { none },
-    hour: @hour,
-  }
+// With just one role and one path, a made-up compiler's mistakes are often reductions of each
+// other.
+fn with_same_names(small: Small) -> Request {
+  Request { role: small.role.map(_ => "a"), path: small.path.map(_ => "/b"), hour: small.hour }
 }
 
 test "whatever the compiler gets wrong, the report is real and minimal" (
   mistakes: List<(Small, Mistake)>,
   asked: List<Small>,
 ) {
-  planted = Map.of(mistakes, ((small, mistake)) => (small.request(), mistake))
-  requests = asked.map(small => small.request())
+  planted = Map.of(mistakes, ((small, mistake)) => (with_same_names(small), mistake))
+  requests = asked.map(small => with_same_names(small))
   findings = run([], requests, request => match planted.get(request) {
     none => denying
     some(:wrong) => allowing
@@ -207,20 +201,6 @@ test "what's found while a crash is shrunk gets its own entries" {
 
   expect summary.entries([], outcomes).map(entry => (entry.count, entry.example))
     == [(1, Request { hour: 2 }), (2, Request { hour: 8 }), (1, Request { hour: 4 })]
-}
-
-// The answer that gives a request this outcome.
-fn answer_giving(outcome: Outcome, rules: [Rule], request: Request) -> Answer {
-  is_allowed = policy.decide(rules, request).verdict == :allow
-  match outcome {
-    :agreed => if is_allowed { allowing } else { denying }
-    :disagreed => if is_allowed { denying } else { allowing }
-    :crashed => :crashed
-    :bad_bytecode(:jumps_outside) => :refused
-    :bad_bytecode(:runs_off_the_end) => :code([])
-    :bad_bytecode(:endless) => :code([:jump(-1)])
-    :unchecked => :not_asked
-  }
 }
 
 test "whatever a sample leaves out, a summary's examples are minimal" (

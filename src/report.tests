@@ -1,4 +1,5 @@
 import ./compiler { Answer }
+import ./fake_compiler { allowing, answer_giving, denying }
 import ./parser
 
 fn report_of(source: Str, requests: [Request], compile: fn(Request) -> Answer) -> List<Text> {
@@ -8,12 +9,12 @@ fn report_of(source: Str, requests: [Request], compile: fn(Request) -> Answer) -
 }
 
 test "a run with nothing wrong has only its totals" {
-  expect report_of("", [Request {}], _ => :code([:answer(:deny)]))
+  expect report_of("", [Request {}], _ => denying)
     == ["1 request: 1 agreed, 0 disagreed, 0 crashed, 0 got bad bytecode"]
 }
 
 test "a disagreement names the line that decides" {
-  expect report_of("# all\nallow", [Request { role: "a" }], _ => :code([:answer(:deny)])) == [
+  expect report_of("# all\nallow", [Request { role: "a" }], _ => denying) == [
     "smallest disagreement: (no fields)",
     "  the rules say allow (line 2), but the bytecode says deny",
     "2 requests: 0 agreed, 2 disagreed, 0 crashed, 0 got bad bytecode",
@@ -22,12 +23,12 @@ test "a disagreement names the line that decides" {
 
 test "reductions that got no verdict are listed, and not passed off as agreeing" {
   lines = report_of("", [Request { hour: 4 }], request => match request.hour {
-    none => :code([:answer(:deny)])
+    none => denying
     some(0) => :crashed
     some(1) => :refused
     some(2) => :code([:jump(-1)])
     some(3) => :code([])
-    else => :code([:answer(:allow)])
+    else => allowing
   })
 
   expect lines == [
@@ -59,7 +60,7 @@ expect describe(Request { role: "\u{9b}", path: `/\x9b` }) == `role="\xc2\x9b" p
 
 test "a disagreement is still reported if the compiler is lost, and the rest are only counted" {
   lines = report_of("", [Request { hour: 2 }, Request { hour: 9 }], request => match request.hour {
-    some(2) => :code([:answer(:allow)])
+    some(2) => allowing
     some(9) => :crashed
     else => :not_asked
   })
@@ -74,47 +75,49 @@ test "a disagreement is still reported if the compiler is lost, and the rest are
   ]
 }
 
-type Reply = allows | denies | crashes | jumps_out | loops | is_lost
-type Replies = List<Reply> where 1 <= it.size <= 5
+// What comes of the compiler's replies on an empty policy.
+type Replies = List<Outcome> where 1 <= it.size <= 5
 
-table answer_for(reply: Reply) -> Answer {
-  :allows    => :code([:answer(:allow)])
-  :denies    => :code([:answer(:deny)])
-  :crashes   => :crashed
-  :jumps_out => :refused
-  :loops     => :code([:jump(-1)])
-  :is_lost   => :not_asked
+// Checks one request. The replies take turns by the hour.
+fn findings_from(replies: Replies) -> Findings {
+  cross_check.run([], [Request { hour: 4 }], request => {
+    answer_giving(replies[(request.hour else 0) % replies.size], [], request)
+  })
 }
 
 // The report on an empty policy, if the compiler gives these replies at hours 0, 1 and so on, and
 // denies a request with no hour.
-fn model_report(replies: [Reply]) -> List<Text> {
+fn model_report(replies: [Outcome]) -> List<Text> {
   var lines = List<Text>()
   for hour, reply in replies {
-    if reply is :crashes { lines.push("crash: hour={hour}") }
-    if reply is :jumps_out {
+    if reply is :crashed { lines.push("crash: hour={hour}") }
+    if reply is :bad_bytecode(:jumps_outside) {
       lines.push("bad bytecode: hour={hour}: a jump leaves the program")
     }
 
-    if reply is :loops {
+    if reply is :bad_bytecode(:runs_off_the_end) {
+      lines.push("bad bytecode: hour={hour}: it runs off its end")
+    }
+
+    if reply is :bad_bytecode(:endless) {
       lines.push("bad bytecode: hour={hour}: it would loop forever")
     }
   }
 
-  if replies.find(:allows) is some(hour) {
+  if replies.find(:disagreed) is some(hour) {
     lines.push("smallest disagreement: hour={hour}")
     lines.push("  the rules say deny (no rule matches), but the bytecode says allow")
-    undecided = replies[..hour].count(reply => reply != :denies)
+    undecided = replies[..hour].count(reply => reply != :agreed)
     if undecided > 0 {
       lines.push("  no smaller form of it disagrees, but {undecided} of {hour + 1} got no verdict")
     }
   }
 
-  var last = "{replies.size + 1} requests: {replies.count(reply => reply is :denies) + 1} agreed, "
-  last.add("{replies.count(reply => reply is :allows)} disagreed, ")
-  last.add("{replies.count(reply => reply is :crashes)} crashed, ")
-  last.add("{replies.count(reply => reply is :jumps_out | :loops)} got bad bytecode")
-  lost = replies.count(reply => reply is :is_lost)
+  var last = "{replies.size + 1} requests: {replies.count(reply => reply is :agreed) + 1} agreed, "
+  last.add("{replies.count(reply => reply is :disagreed)} disagreed, ")
+  last.add("{replies.count(reply => reply is :crashed)} crashed, ")
+  last.add("{replies.count(reply => reply is :bad_bytecode(_))} got bad bytecode")
+  lost = replies.count(reply => reply is :unchecked)
   if lost > 0 {
     last.add(", {lost} unchecked because the compiler couldn't be rebuilt")
   }
@@ -127,17 +130,14 @@ test "whatever the compiler replies, the report matches a plain model" (replies:
   var requests: List<Request> = [Request {}]
   for hour in reverse 0..replies.size { requests.push(Request { hour }) }
   lines = report_of("", requests, request => {
-    answer_for(if request.hour is some(hour) { replies[hour] } else { :denies })
+    answer_giving(if request.hour is some(hour) { replies[hour] } else { :agreed }, [], request)
   })
 
   expect lines == model_report(replies)
 }
 
 test "whatever the compiler replies, a sample adds one line, after the totals" (replies: Replies) {
-  findings = cross_check.run([], [Request { hour: 4 }], request => {
-    answer_for(replies[(request.hour else 0) % replies.size])
-  })
-
+  findings = findings_from(replies)
   expect text([], findings, Coverage { generated: 1, combinations: 2 })
     == text([], findings, Coverage { generated: 1, combinations: 1 })
       + "this was a sample of 1 out of 2 combinations; --requests 2 tries them all\n"
@@ -162,8 +162,8 @@ test "a summary has an entry of each kind, in order" {
     some(1) => :refused
     some(2) => :code([:jump(-1)])
     some(3) => :crashed
-    some(5..=6) => :code([:answer(:allow)])
-    else => :code([:answer(:deny)])
+    some(5..=6) => allowing
+    else => denying
   })
 
   expect lines == [
@@ -188,15 +188,15 @@ test "a summary has an entry of each kind, in order" {
 
 test "an entry's count has commas, and its line number has none" {
   requests = List.filled_by(1_200, n => Request { role: "r{n}" })
-  expect summary_of("\n".repeat(1_000) + "deny", requests, _ => :code([:answer(:allow)]))[..2]
+  expect summary_of("\n".repeat(1_000) + "deny", requests, _ => allowing)[..2]
     == ["wrongly allowed (line 1001): 1,201 requests", "  smallest: (no fields)"]
 }
 
 test "if the compiler is lost, a summary says how much of each example went unchecked" {
   requests = [Request {}, Request { hour: 1 }, Request { hour: 2 }, Request { role: "a", hour: 3 }]
   lines = summary_of("", requests, request => match (request.role, request.hour) {
-    (none, none) => :code([:answer(:deny)])
-    (none, some(1)) => :code([:answer(:allow)])
+    (none, none) => denying
+    (none, some(1)) => allowing
     (none, some(2)) => :refused
     (some(_), some(3)) => :crashed
     else => :not_asked
@@ -221,10 +221,7 @@ test "whatever the compiler replies, chosen hours add one line, just before the 
   replies: Replies,
   is_sample: Bool,
 ) {
-  findings = cross_check.run([], [Request { hour: 4 }], request => {
-    answer_for(replies[(request.hour else 0) % replies.size])
-  })
-
+  findings = findings_from(replies)
   outcomes = cross_check.shrink_for_summary([], findings.outcomes, _ => :not_asked)
   all_day = Coverage { generated: 1, combinations: if is_sample { 2 } else { 1 } }
   limited = Coverage { ..all_day, hours: policy.Window { start: 22, end: 6 } }

@@ -1,7 +1,8 @@
 import ./cross_check { Outcome }
+import ./fake_compiler { Planted, outcomes_of }
 import ./parser
 import ./request { Verdict }
-import ./summary_model { Planted, model_entries, outcomes_of, small_policy }
+import ./summary_model { model_entries, small_policy }
 
 fn entries_of(source: Str, outcomes: [(Request, Outcome)]) -> List<Entry> {
   entries(parser.parse(source), Map.of(outcomes, pair => pair))

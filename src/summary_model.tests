@@ -1,29 +1,11 @@
-// A slow, plain summary, written from the rules in NOTES.md, and a small world to try it in.
+// A slow, plain summary, written from the rules in NOTES.md, and a small policy to try it on.
 import ./cross_check { Outcome, Outcomes }
 import ./policy { Decision, Rule }
-import ./request { Hour, Request, Verdict }
+import ./request { Request, Verdict }
 import ./summary { Cause, Entry }
 
 pub const small_policy =
   "allow role a hours 1-2\ndeny path /q\nallow path /p hours 0-2\ndeny role b"
-
-// Few values, so that requests often tie or reduce to each other.
-pub type Name = first | second | empty
-pub type EarlyHour = Hour where it <= 2
-pub data Small { role: Name?, path: Name?, hour: EarlyHour? }
-pub type Planted = List<(Small, Outcome)>
-
-pub fn Small.request(self) -> Request {
-  Request {
-    role: @role.map(name => "{["a", "b", ""][Int(name)]}"),
-    path: @path.map(name => "{["/p", "/q", ""][Int(name)]}"),
-    hour: @hour,
-  }
-}
-
-pub fn outcomes_of(planted: Planted) -> Outcomes {
-  Map.of(planted, ((small, outcome)) => (small.request(), outcome))
-}
 
 pub fn reduces_to(whole: Request, part: Request) -> Bool {
   part != whole
