@@ -2,6 +2,12 @@ import ./drawn_policies { Prefix, Role, DrawnRule, DrawnRules, rules_of }
 import ./parser
 import ./policy
 
+// Without chosen hours, any request will do.
+fn is_during(request: Request, hours: Window?) -> Bool {
+  window = hours else return true
+  request.hour is some(hour) and window.has(hour)
+}
+
 test "a small policy gets every combination, with absent fields and near misses" {
   requests = requests_for(parser.parse("allow role café path /docs/"), 10_000, 0)
   expect requests.size == 7 * 7 * 25
@@ -11,16 +17,23 @@ test "a small policy gets every combination, with absent fields and near misses"
   expect requests.has(Request { role: "CAFé", path: "/x/docs/" })
 }
 
-test "there are as many requests as were asked for or exist, and no two are the same" (
+test "requests are different combinations at the chosen hours, as many as were asked for or exist" (
   written: DrawnRules,
+  window: Window,
   extra: u8,
   seed: Int,
 ) {
+  hours: Window? = each(none, window)
   rules = rules_of(written)
   count = Int(extra) + 1
-  requests = requests_for(rules, count, seed)
-  expect requests.size == min(i128(count), Choices.for_policy(rules).combination_count())
+  choices = Choices.for_policy(rules)
+  requests = requests_for(rules, count, seed, hours)
+  expect requests.size == min(i128(count), coverage_of(rules, [], hours).combinations)
   expect Set.of(requests).size == requests.size
+  for request in requests {
+    expect is_during(request, hours)
+    expect choices.roles.has(request.role) and choices.paths.has(request.path)
+  }
 }
 
 test "a sample can be all but one of the combinations" {
@@ -110,15 +123,19 @@ fn both_orders(
   (start + rules_of([first, second]) + crowd, start + rules_of([second, first]) + crowd)
 }
 
-test "if swapping two neighbors changes any verdict, a sample has a request that shows it" (
+test "if swapping two neighbors changes a verdict at an hour to try, a sample shows it" (
   earlier: DrawnRule?,
   first: DrawnRule,
   second: DrawnRule,
+  window: Window,
   seed: Int,
 ) {
+  hours: Window? = each(none, window)
   (rules, swapped) = both_orders(earlier, first, second)
-  if every_kind_of_request().any(request => is_told_apart(rules, swapped, request)) {
-    expect requests_for(rules, 1_200, seed).any(request => is_told_apart(rules, swapped, request))
+  possible = every_kind_of_request().filter(request => is_during(request, hours))
+  if possible.any(request => is_told_apart(rules, swapped, request)) {
+    sample = requests_for(rules, 1_200, seed, hours)
+    expect sample.any(request => is_told_apart(rules, swapped, request))
   }
 }
 
@@ -131,16 +148,14 @@ test "each pair of opposite rules that overlap gets a request, even if the two a
   }
 }
 
-test "if too many pairs overlap, the closest are tried" {
+test "if too many pairs overlap, the closest are tried, with an hour only if hours were chosen" {
+  hours: Window? = each(none, Window { start: 9, end: 17 }, Window { start: 23, end: 1 })
   pairs = List.filled_by(100, n => "allow role r{n}\ndeny path /p{n}/\n")
-  requests = requests_for(parser.parse(pairs.join("")), 800, each(0..3))
+  requests = requests_for(parser.parse(pairs.join("")), 800, each(0..3), hours)
+    .filter(request => (request.hour is none) == (hours is none))
   for n in 0..100 {
-    expect requests.has(Request { role: "r{n}", path: "/p{n}/" })
+    expect requests.any(request => request.role == "r{n}" and request.path == "/p{n}/")
   }
-}
-
-fn is_during(request: Request, hours: Window) -> Bool {
-  request.hour is some(hour) and hours.has(hour)
 }
 
 test "with chosen hours, the combinations are those of the whole day that have one of them" (
@@ -151,24 +166,6 @@ test "with chosen hours, the combinations are those of the whole day that have o
   expected = requests_for(rules, 100_000, 0).filter(request => is_during(request, hours))
   expect requests_for(rules, expected.size, 0, hours) == expected
   expect coverage_of(rules, [], hours).combinations == expected.size
-}
-
-test "a sample spends all of its requests on combinations at the chosen hours" (
-  written: DrawnRules,
-  hours: Window,
-  extra: u8,
-  seed: Int,
-) {
-  rules = rules_of(written)
-  count = Int(extra) + 1
-  choices = Choices.for_policy(rules)
-  requests = requests_for(rules, count, seed, hours)
-  expect requests.size == min(i128(count), coverage_of(rules, [], hours).combinations)
-  expect Set.of(requests).size == requests.size
-  for request in requests {
-    expect is_during(request, hours)
-    expect choices.roles.has(request.role) and choices.paths.has(request.path)
-  }
 }
 
 test "a sample at chosen hours tries each rule, at the edges of its hours that are among them" {
@@ -182,35 +179,11 @@ test "a sample at chosen hours tries each rule, at the edges of its hours that a
   }
 }
 
-test "at chosen hours, opposite rules that name no hours still get a request for each pair" {
-  hours = each(Window { start: 9, end: 17 }, Window { start: 23, end: 1 })
-  pairs = List.filled_by(100, n => "allow role r{n}\ndeny path /p{n}/\n")
-  requests = requests_for(parser.parse(pairs.join("")), 800, each(0..3), hours)
-  for n in 0..100 {
-    expect requests.any(request => request.role == "r{n}" and request.path == "/p{n}/")
-  }
-}
-
 test "pairs that overlap only at other hours don't crowd out one that's further apart" {
   nights = List.filled_by(100, n => "allow role r{n} hours 0-6\ndeny path /p{n}/ hours 0-6\n")
   rules = parser.parse("deny role clerk hours 5-10\n{nights.join("")}allow path /vault/")
   requests = requests_for(rules, 40, each(0..3), Window { start: 9, end: 17 })
   expect requests.has(Request { role: "clerk", path: "/vault/", hour: 9 })
-}
-
-test "if swapping two neighbors changes a verdict at a chosen hour, a sample shows it" (
-  earlier: DrawnRule?,
-  first: DrawnRule,
-  second: DrawnRule,
-  hours: Window,
-  seed: Int,
-) {
-  (rules, swapped) = both_orders(earlier, first, second)
-  possible = every_kind_of_request().filter(request => is_during(request, hours))
-  if possible.any(request => is_told_apart(rules, swapped, request)) {
-    sample = requests_for(rules, 1_200, seed, hours)
-    expect sample.any(request => is_told_apart(rules, swapped, request))
-  }
 }
 
 test "twice as many requests as listed roles try each rule with each of its roles" (
@@ -222,8 +195,7 @@ test "twice as many requests as listed roles try each rule with each of its role
   rules = rules_of(written)
   listed = rules.flat_map(rule => rule.roles else []).size
   requests = requests_for(rules, max(2 * listed, 1) + Int(extra else 0), seed, hours)
-  possible = every_kind_of_request()
-    .filter(request => if hours is some(window) { is_during(request, window) } else { true })
+  possible = every_kind_of_request().filter(request => is_during(request, hours))
   for rule in rules {
     for wanted in possible {
       if rule.roles is not none and rule.matches(wanted) {
