@@ -8,6 +8,29 @@ fn is_during(request: Request, hours: Window?) -> Bool {
   request.hour is some(hour) and window.has(hour)
 }
 
+fn numbered_rules(count: Size) -> Text {
+  List.filled_by(count, n => "allow role r{n}a path /p{n}/ hours 9-17\n").join("")
+}
+
+// One of each kind of request that the drawn rules can tell from the others.
+fn every_kind_of_request() -> List<Request> {
+  var roles: List<Text?> = [none], paths: List<Text?> = [none]
+  for role in Role.all { roles.push(role.text) }
+  for prefix in Prefix.all { paths.push(prefix.text) }
+
+  var requests = List<Request>()
+  for role in roles {
+    for path in paths {
+      requests.push(Request { role, path })
+      for hour in 0..24 { requests.push(Request { role, path, hour }) }
+    }
+  }
+
+  requests
+}
+
+// ---- Combinations ----
+
 test "a small policy gets every combination, with absent fields and near misses" {
   requests = requests_for(parser.parse("allow role café path /docs/"), 10_000, 0)
   expect requests.size == 7 * 7 * 25
@@ -16,6 +39,18 @@ test "a small policy gets every combination, with absent fields and near misses"
   expect requests.has(Request { role: "caf", path: "/docs", hour: 0 })
   expect requests.has(Request { role: "CAFé", path: "/x/docs/" })
 }
+
+test "with chosen hours, the combinations are those of the whole day that have one of them" (
+  written: DrawnRules,
+  hours: Window,
+) {
+  rules = rules_of(written)
+  expected = requests_for(rules, 100_000, 0).filter(request => is_during(request, hours))
+  expect requests_for(rules, expected.size, 0, hours) == expected
+  expect coverage_of(rules, [], hours).combinations == expected.size
+}
+
+// ---- A sample's size and seed ----
 
 test "requests are different combinations at the chosen hours, as many as were asked for or exist" (
   written: DrawnRules,
@@ -46,36 +81,7 @@ test "a seed repeats its requests, and another gives others" {
   expect requests_for(rules, 50, 1) != requests_for(rules, 50, 2)
 }
 
-test "every rule of a large policy gets to decide a request" {
-  lines = List.filled_by(100, n => "allow role r{n} path /p{n}/ hours {n % 24}-{n % 24 + 1}")
-  rules = parser.parse(lines.join("\n"))
-  requests = requests_for(rules, 5_000, 0)
-  expect Set.of(requests.filter_map(request => policy.decide(rules, request).line_number)).size
-    == 100
-}
-
-test "with any seed, a sample tries the first of 128 roles that come after 1,000 rules" {
-  short = List.filled_by(1_000, n => "allow role r{n} path /p{n}/\n").join("")
-  names = List.filled_by(128, n => "u{n + 1}").join(",")
-  requests =
-    requests_for(parser.parse("{short}allow role {names} path /vault/"), 10_000, each(0..12))
-  expect requests.any(request => request.role == "u1" and request.path == "/vault/")
-}
-
-fn numbered_rules(count: Size) -> Text {
-  List.filled_by(count, n => "allow role r{n}a path /p{n}/ hours 9-17\n").join("")
-}
-
-test "a sample tries both sides of each rule's hours, and near misses of its role and path" {
-  requests = requests_for(parser.parse(numbered_rules(10)), 2_000, 0)
-  for n in 0..10 {
-    role: Text = "r{n}a"
-    path: Text = "/p{n}/"
-    for hour in [8, 9, 16, 17] { expect requests.has(Request { role, path, hour }) }
-    expect requests.any(request => request.role == "{role}x" and request.path == path)
-    expect requests.any(request => request.role == role and request.path == "{path}x")
-  }
-}
+// ---- Requests that match two opposite rules ----
 
 test "a sample finds where two opposite rules overlap, though they share no field" {
   rules = parser.parse("deny role clerk\n{numbered_rules(100)}allow path /vault/")
@@ -83,32 +89,34 @@ test "a sample finds where two opposite rules overlap, though they share no fiel
   expect requests.any(request => request.role == "clerk" and request.path == "/vault/")
 }
 
-test "a sample that's too small for every rule is spread over the whole policy" {
-  rules = parser.parse(numbered_rules(400))
-  deciding =
-    requests_for(rules, 200, 0).filter_map(request => policy.decide(rules, request).line_number)
-  expect Set.of(deciding.map(line_number => (line_number - 1) / 100)).size == 4
+test "each pair of opposite rules that overlap gets a request, even if the two are far apart" {
+  allows = List.filled_by(100, n => "allow role a{n},b{n} path /p{n}/ hours 12-13\n")
+  denies = List.filled_by(100, n => "deny role b{n},c{n} path /p{n}/q hours 4-21\n")
+  requests = requests_for(parser.parse((allows + denies).join("")), 400, each(0..3))
+  for n in 0..100 {
+    expect requests.has(Request { role: "b{n}", path: "/p{n}/q", hour: 12 })
+  }
+}
+
+test "if too many pairs overlap, the closest are tried, with an hour only if hours were chosen" {
+  hours: Window? = each(none, Window { start: 9, end: 17 }, Window { start: 23, end: 1 })
+  pairs = List.filled_by(100, n => "allow role r{n}\ndeny path /p{n}/\n")
+  requests = requests_for(parser.parse(pairs.join("")), 800, each(0..3), hours)
+    .filter(request => (request.hour is none) == (hours is none))
+  for n in 0..100 {
+    expect requests.any(request => request.role == "r{n}" and request.path == "/p{n}/")
+  }
+}
+
+test "pairs that overlap only at other hours don't crowd out one that's further apart" {
+  nights = List.filled_by(100, n => "allow role r{n} hours 0-6\ndeny path /p{n}/ hours 0-6\n")
+  rules = parser.parse("deny role clerk hours 5-10\n{nights.join("")}allow path /vault/")
+  requests = requests_for(rules, 40, each(0..3), Window { start: 9, end: 17 })
+  expect requests.has(Request { role: "clerk", path: "/vault/", hour: 9 })
 }
 
 fn is_told_apart(one: [Rule], other: [Rule], request: Request) -> Bool {
   policy.decide(one, request).verdict != policy.decide(other, request).verdict
-}
-
-// One of each kind of request that the drawn rules can tell from the others.
-fn every_kind_of_request() -> List<Request> {
-  var roles: List<Text?> = [none], paths: List<Text?> = [none]
-  for role in Role.all { roles.push(role.text) }
-  for prefix in Prefix.all { paths.push(prefix.text) }
-
-  var requests = List<Request>()
-  for role in roles {
-    for path in paths {
-      requests.push(Request { role, path })
-      for hour in 0..24 { requests.push(Request { role, path, hour }) }
-    }
-  }
-
-  requests
 }
 
 // A policy with two neighbors in their order, and the same with those two swapped.
@@ -139,51 +147,14 @@ test "if swapping two neighbors changes a verdict at an hour to try, a sample sh
   }
 }
 
-test "each pair of opposite rules that overlap gets a request, even if the two are far apart" {
-  allows = List.filled_by(100, n => "allow role a{n},b{n} path /p{n}/ hours 12-13\n")
-  denies = List.filled_by(100, n => "deny role b{n},c{n} path /p{n}/q hours 4-21\n")
-  requests = requests_for(parser.parse((allows + denies).join("")), 400, each(0..3))
-  for n in 0..100 {
-    expect requests.has(Request { role: "b{n}", path: "/p{n}/q", hour: 12 })
-  }
-}
+// ---- A request for each listed role ----
 
-test "if too many pairs overlap, the closest are tried, with an hour only if hours were chosen" {
-  hours: Window? = each(none, Window { start: 9, end: 17 }, Window { start: 23, end: 1 })
-  pairs = List.filled_by(100, n => "allow role r{n}\ndeny path /p{n}/\n")
-  requests = requests_for(parser.parse(pairs.join("")), 800, each(0..3), hours)
-    .filter(request => (request.hour is none) == (hours is none))
-  for n in 0..100 {
-    expect requests.any(request => request.role == "r{n}" and request.path == "/p{n}/")
-  }
-}
-
-test "with chosen hours, the combinations are those of the whole day that have one of them" (
-  written: DrawnRules,
-  hours: Window,
-) {
-  rules = rules_of(written)
-  expected = requests_for(rules, 100_000, 0).filter(request => is_during(request, hours))
-  expect requests_for(rules, expected.size, 0, hours) == expected
-  expect coverage_of(rules, [], hours).combinations == expected.size
-}
-
-test "a sample at chosen hours tries each rule, at the edges of its hours that are among them" {
-  rules = parser.parse(numbered_rules(10))
-  across = requests_for(rules, 1_000, 0, Window { start: 12, end: 22 })
-  inside = requests_for(rules, 1_000, 0, Window { start: 11, end: 13 })
-  for n in 0..10 {
-    request = Request { role: "r{n}a", path: "/p{n}/" }
-    for hour in [16, 17] { expect across.has(Request { ..request, hour }) }
-    for hour in [11, 12] { expect inside.has(Request { ..request, hour }) }
-  }
-}
-
-test "pairs that overlap only at other hours don't crowd out one that's further apart" {
-  nights = List.filled_by(100, n => "allow role r{n} hours 0-6\ndeny path /p{n}/ hours 0-6\n")
-  rules = parser.parse("deny role clerk hours 5-10\n{nights.join("")}allow path /vault/")
-  requests = requests_for(rules, 40, each(0..3), Window { start: 9, end: 17 })
-  expect requests.has(Request { role: "clerk", path: "/vault/", hour: 9 })
+test "with any seed, a sample tries the first of 128 roles that come after 1,000 rules" {
+  short = List.filled_by(1_000, n => "allow role r{n} path /p{n}/\n").join("")
+  names = List.filled_by(128, n => "u{n + 1}").join(",")
+  requests =
+    requests_for(parser.parse("{short}allow role {names} path /vault/"), 10_000, each(0..12))
+  expect requests.any(request => request.role == "u1" and request.path == "/vault/")
 }
 
 test "twice as many requests as listed roles try each rule with each of its roles" (
@@ -203,4 +174,43 @@ test "twice as many requests as listed roles try each rule with each of its role
       }
     }
   }
+}
+
+// ---- Requests near each rule ----
+
+test "every rule of a large policy gets to decide a request" {
+  lines = List.filled_by(100, n => "allow role r{n} path /p{n}/ hours {n % 24}-{n % 24 + 1}")
+  rules = parser.parse(lines.join("\n"))
+  requests = requests_for(rules, 5_000, 0)
+  expect Set.of(requests.filter_map(request => policy.decide(rules, request).line_number)).size
+    == 100
+}
+
+test "a sample tries both sides of each rule's hours, and near misses of its role and path" {
+  requests = requests_for(parser.parse(numbered_rules(10)), 2_000, 0)
+  for n in 0..10 {
+    role: Text = "r{n}a"
+    path: Text = "/p{n}/"
+    for hour in [8, 9, 16, 17] { expect requests.has(Request { role, path, hour }) }
+    expect requests.any(request => request.role == "{role}x" and request.path == path)
+    expect requests.any(request => request.role == role and request.path == "{path}x")
+  }
+}
+
+test "a sample at chosen hours tries each rule, at the edges of its hours that are among them" {
+  rules = parser.parse(numbered_rules(10))
+  across = requests_for(rules, 1_000, 0, Window { start: 12, end: 22 })
+  inside = requests_for(rules, 1_000, 0, Window { start: 11, end: 13 })
+  for n in 0..10 {
+    request = Request { role: "r{n}a", path: "/p{n}/" }
+    for hour in [16, 17] { expect across.has(Request { ..request, hour }) }
+    for hour in [11, 12] { expect inside.has(Request { ..request, hour }) }
+  }
+}
+
+test "a sample that's too small for every rule is spread over the whole policy" {
+  rules = parser.parse(numbered_rules(400))
+  deciding =
+    requests_for(rules, 200, 0).filter_map(request => policy.decide(rules, request).line_number)
+  expect Set.of(deciding.map(line_number => (line_number - 1) / 100)).size == 4
 }
