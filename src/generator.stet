@@ -1,6 +1,6 @@
 // Makes up requests from the values that a policy names, and from near misses of them.
 import random
-import ./policy { Rule, Window }
+import ./policy { Rule, Window, fits_window }
 import ./request { Hour, Request }
 import ./rivals { Rivals }
 
@@ -36,13 +36,13 @@ fn hours_to_try(chosen: Window?) -> List<Hour?> {
   claim every hour: Hour? { result.has(hour) == is_chosen(hour, chosen) }
 
   var hours = List<Hour?>()
-  if chosen is none { hours.push(none) }
+  if fits_window(none, chosen) { hours.push(none) }
   for hour in 0..24 {
     invariant every other: Hour? {
       hours.has(other) == (is_chosen(other, chosen) and (other else -1) < hour)
     }
 
-    if chosen?.has(hour) else true { hours.push(hour) }
+    if fits_window(hour, chosen) { hours.push(hour) }
   }
 
   hours
@@ -167,7 +167,7 @@ fn value_near(text: Str, edit rng: random.Rng) -> Text? {
 fn Choices.matching_both(self, one: Rule, other: Rule) -> Choices {
   claim every hour in result.hours { @hours.has(hour) }
 
-  var roles = Set<Text?>(), hours = List<Hour?>()
+  var roles = Set<Text?>()
   if (one.roles else other.roles) is some(names) {
     shared = Set.of(other.roles else names)
     for name in names {
@@ -177,14 +177,8 @@ fn Choices.matching_both(self, one: Rule, other: Rule) -> Choices {
     roles.add(none)
   }
 
-  if one.hours is none and other.hours is none and @hours.has(none) {
-    hours.push(none)
-  } else {
-    for choice in @hours {
-      hour = choice else continue
-      if [one.hours, other.hours].all(window => window?.has(hour) else true) { hours.push(hour) }
-    }
-  }
+  var hours = @hours.filter(hour => one.holds_at(hour) and other.holds_at(hour))
+  if hours.has(none) { hours = [none] }
 
   is_longer = (one.prefix?.size else 0) > (other.prefix?.size else 0)
   path = if is_longer { one.prefix } else { other.prefix }
@@ -219,9 +213,14 @@ fn Choices.contested_requests(
 // A role counts each time that it's listed.
 spec fn listed_roles(rules: [Rule]) -> Int { rules.sum(rule => rule.roles?.size else 0) }
 
+// A rule that names no hours is always in force, even for a request that has none.
+spec fn is_in_force_at(rule: Rule, hour: Hour?) -> Bool {
+  if rule.hours is some(window) { hour is some(number) and window.has(number) }
+}
+
 // Some hour is both among the chosen ones and among the rule's.
 spec fn is_in_force(rule: Rule, chosen: Window?) -> Bool {
-  any hour: Hour? { is_chosen(hour, chosen) and is_chosen(hour, rule.hours) }
+  any hour: Hour? { is_chosen(hour, chosen) and is_in_force_at(rule, hour) }
 }
 
 spec fn tries_each_role(requests: [Request], rule: Rule) -> Bool {
@@ -239,7 +238,7 @@ fn Choices.role_requests(self, rules: [Rule]) -> List<Request> {
   claim every request in result { @hours.has(request.hour) }
   claim every rule in rules {
     every hour: Hour? {
-      if @hours.has(hour) and is_chosen(hour, rule.hours) { tries_each_role(result, rule) }
+      if @hours.has(hour) and is_in_force_at(rule, hour) { tries_each_role(result, rule) }
     }
   }
 

@@ -42,6 +42,12 @@ pub fn Window.has(self, hour: Hour) -> Bool {
   if @start < @end { @start <= hour < @end } else { hour >= @start or hour < @end }
 }
 
+// If there's no window, any hour fits, and so does an absent one.
+pub fn fits_window(hour: Hour?, window: Window?) -> Bool {
+  limit = window else return true
+  hour is some(number) and limit.has(number)
+}
+
 pub fn Rule.matches(self, request: Request) -> Bool {
   claim result
     == ((if @roles is some(roles) { request.role is some(role) and roles.has(role) })
@@ -62,10 +68,7 @@ pub fn Rule.matches(self, request: Request) -> Bool {
 }
 
 // Says whether the rule's condition on hours holds, if it has one.
-pub fn Rule.holds_at(self, hour: Hour?) -> Bool {
-  window = @hours else return true
-  hour is some(number) and window.has(number)
-}
+pub fn Rule.holds_at(self, hour: Hour?) -> Bool { fits_window(hour, @hours) }
 
 pub fn decide(rules: [Rule], request: Request) -> Decision {
   // The first rule that matches decides.
