@@ -8,7 +8,7 @@ pub type Count = Int where it >= 1
 
 // How many requests were generated, how many it takes to try every combination, and the hours that
 // both were limited to.
-pub data Coverage { generated: Int, combinations: i128, hours: Window? = none }
+pub data Coverage { generated: Int, combinations: i128, hours: Window? }
 
 pub fn Coverage.is_sample(self) -> Bool { @generated < @combinations }
 
@@ -49,7 +49,7 @@ fn hours_to_try(chosen: Window?) -> List<Hour?> {
 }
 
 // No rule can name an empty role or path, so those stand for the ones that a policy doesn't know.
-fn Choices.for_policy(rules: [Rule], hours: Window? = none) -> Choices {
+fn Choices.for_policy(rules: [Rule], hours: Window?) -> Choices {
   var roles = Set<Text?>(), paths = Set<Text?>()
   roles.extend([none, ""])
   paths.extend([none, ""])
@@ -288,12 +288,7 @@ fn Choices.fill(
 
 // Returns every combination of the fields' values if there are at most `count`, and otherwise that
 // many different ones. If `hours` is given, each of them has one of those hours.
-pub fn requests_for(
-  rules: [Rule],
-  count: Count,
-  seed: Int,
-  hours: Window? = none,
-) -> List<Request> {
+pub fn requests_for(rules: [Rule], count: Count, seed: Int, hours: Window?) -> List<Request> {
   claim coverage_of(rules, result, hours).is_sample()
     == (Choices.for_policy(rules, hours).combination_count() > count)
 
@@ -302,7 +297,7 @@ pub fn requests_for(
     result.size == count and coverage_of(rules, result, hours).generated == count
   } else {
     every request: Request {
-      if Choices.for_policy(rules).has(request) and is_chosen(request.hour, hours) {
+      if Choices.for_policy(rules, none).has(request) and is_chosen(request.hour, hours) {
         result.has(request)
       }
     }
@@ -348,7 +343,7 @@ pub fn requests_for(
   sample
 }
 
-pub fn coverage_of(rules: [Rule], requests: [Request], hours: Window? = none) -> Coverage {
+pub fn coverage_of(rules: [Rule], requests: [Request], hours: Window?) -> Coverage {
   claim result.hours == hours
 
   Coverage {

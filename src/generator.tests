@@ -32,7 +32,7 @@ fn every_kind_of_request() -> List<Request> {
 // ---- Combinations ----
 
 test "a small policy gets every combination, with absent fields and near misses" {
-  requests = requests_for(parser.parse("allow role café path /docs/"), 10_000, 0)
+  requests = requests_for(parser.parse("allow role café path /docs/"), 10_000, 0, none)
   expect requests.size == 7 * 7 * 25
   expect requests.has(Request {})
   expect requests.has(Request { role: "café", path: "/docs/x", hour: 23 })
@@ -45,7 +45,7 @@ test "with chosen hours, the combinations are those of the whole day that have o
   hours: Window,
 ) {
   rules = rules_of(written)
-  expected = requests_for(rules, 100_000, 0).filter(request => is_during(request, hours))
+  expected = requests_for(rules, 100_000, 0, none).filter(request => is_during(request, hours))
   expect requests_for(rules, expected.size, 0, hours) == expected
   expect coverage_of(rules, [], hours).combinations == expected.size
 }
@@ -61,7 +61,7 @@ test "requests are different combinations at the chosen hours, as many as were a
   hours: Window? = each(none, window)
   rules = rules_of(written)
   count = Int(extra) + 1
-  choices = Choices.for_policy(rules)
+  choices = Choices.for_policy(rules, none)
   requests = requests_for(rules, count, seed, hours)
   expect requests.size == min(i128(count), coverage_of(rules, [], hours).combinations)
   expect Set.of(requests).size == requests.size
@@ -72,27 +72,27 @@ test "requests are different combinations at the chosen hours, as many as were a
 }
 
 test "a sample can be all but one of the combinations" {
-  expect requests_for(parser.parse("allow role ab"), 7 * 2 * 25 - 1, 0).size == 349
+  expect requests_for(parser.parse("allow role ab"), 7 * 2 * 25 - 1, 0, none).size == 349
 }
 
 test "a seed repeats its requests, and another gives others" {
   rules = parser.parse("allow role a path /b")
-  expect requests_for(rules, 50, 1) == requests_for(rules, 50, 1)
-  expect requests_for(rules, 50, 1) != requests_for(rules, 50, 2)
+  expect requests_for(rules, 50, 1, none) == requests_for(rules, 50, 1, none)
+  expect requests_for(rules, 50, 1, none) != requests_for(rules, 50, 2, none)
 }
 
 // ---- Requests that match two opposite rules ----
 
 test "a sample finds where two opposite rules overlap, though they share no field" {
   rules = parser.parse("deny role clerk\n{numbered_rules(100)}allow path /vault/")
-  requests = requests_for(rules, 2_000, each(0..3))
+  requests = requests_for(rules, 2_000, each(0..3), none)
   expect requests.any(request => request.role == "clerk" and request.path == "/vault/")
 }
 
 test "each pair of opposite rules that overlap gets a request, even if the two are far apart" {
   allows = List.filled_by(100, n => "allow role a{n},b{n} path /p{n}/ hours 12-13\n")
   denies = List.filled_by(100, n => "deny role b{n},c{n} path /p{n}/q hours 4-21\n")
-  requests = requests_for(parser.parse((allows + denies).join("")), 400, each(0..3))
+  requests = requests_for(parser.parse((allows + denies).join("")), 400, each(0..3), none)
   for n in 0..100 {
     expect requests.has(Request { role: "b{n}", path: "/p{n}/q", hour: 12 })
   }
@@ -153,7 +153,7 @@ test "with any seed, a sample tries the first of 128 roles that come after 1,000
   short = List.filled_by(1_000, n => "allow role r{n} path /p{n}/\n").join("")
   names = List.filled_by(128, n => "u{n + 1}").join(",")
   requests =
-    requests_for(parser.parse("{short}allow role {names} path /vault/"), 10_000, each(0..12))
+    requests_for(parser.parse("{short}allow role {names} path /vault/"), 10_000, each(0..12), none)
   expect requests.any(request => request.role == "u1" and request.path == "/vault/")
 }
 
@@ -181,13 +181,13 @@ test "twice as many requests as listed roles try each rule with each of its role
 test "every rule of a large policy gets to decide a request" {
   lines = List.filled_by(100, n => "allow role r{n} path /p{n}/ hours {n % 24}-{n % 24 + 1}")
   rules = parser.parse(lines.join("\n"))
-  requests = requests_for(rules, 5_000, 0)
+  requests = requests_for(rules, 5_000, 0, none)
   expect Set.of(requests.filter_map(request => policy.decide(rules, request).line_number)).size
     == 100
 }
 
 test "a sample tries both sides of each rule's hours, and near misses of its role and path" {
-  requests = requests_for(parser.parse(numbered_rules(10)), 2_000, 0)
+  requests = requests_for(parser.parse(numbered_rules(10)), 2_000, 0, none)
   for n in 0..10 {
     role: Text = "r{n}a"
     path: Text = "/p{n}/"
@@ -210,7 +210,7 @@ test "a sample at chosen hours tries each rule, at the edges of its hours that a
 
 test "a sample that's too small for every rule is spread over the whole policy" {
   rules = parser.parse(numbered_rules(400))
-  deciding =
-    requests_for(rules, 200, 0).filter_map(request => policy.decide(rules, request).line_number)
+  deciding = requests_for(rules, 200, 0, none)
+    .filter_map(request => policy.decide(rules, request).line_number)
   expect Set.of(deciding.map(line_number => (line_number - 1) / 100)).size == 4
 }

@@ -4,7 +4,7 @@ import ./parser
 
 fn report_of(source: Str, requests: [Request], compile: fn(Request) -> Answer) -> List<Text> {
   rules = parser.parse(source)
-  coverage = Coverage { generated: requests.size, combinations: requests.size }
+  coverage = Coverage { generated: requests.size, combinations: requests.size, hours: none }
   text(rules, cross_check.run(rules, requests, compile), coverage).lines().map(line => "{line}")
 }
 
@@ -138,18 +138,18 @@ test "whatever the compiler replies, the report matches a plain model" (replies:
 
 test "whatever the compiler replies, a sample adds one line, after the totals" (replies: Replies) {
   findings = findings_from(replies)
-  expect text([], findings, Coverage { generated: 1, combinations: 2 })
-    == text([], findings, Coverage { generated: 1, combinations: 1 })
+  expect text([], findings, Coverage { generated: 1, combinations: 2, hours: none })
+    == text([], findings, Coverage { generated: 1, combinations: 1, hours: none })
       + "this was a sample of 1 out of 2 combinations; --requests 2 tries them all\n"
 }
 
-expect sample_notice(Coverage { generated: 1_000, combinations: 12_345_678_901 })
+expect sample_notice(Coverage { generated: 1_000, combinations: 12_345_678_901, hours: none })
   == "this was a sample of 1,000 out of 12,345,678,901 combinations; "
     + "--requests 12345678901 tries them all\n"
 
 fn summary_of(source: Str, requests: [Request], compile: fn(Request) -> Answer) -> List<Text> {
   rules = parser.parse(source)
-  coverage = Coverage { generated: requests.size, combinations: requests.size }
+  coverage = Coverage { generated: requests.size, combinations: requests.size, hours: none }
   findings = cross_check.run(rules, requests, compile)
   outcomes = cross_check.shrink_for_summary(rules, findings.outcomes, compile)
   summary_text(rules, outcomes, coverage).lines().map(line => "{line}")
@@ -223,7 +223,7 @@ test "whatever the compiler replies, chosen hours add one line, just before the 
 ) {
   findings = findings_from(replies)
   outcomes = cross_check.shrink_for_summary([], findings.outcomes, _ => :not_asked)
-  all_day = Coverage { generated: 1, combinations: if is_sample { 2 } else { 1 } }
+  all_day = Coverage { generated: 1, combinations: if is_sample { 2 } else { 1 }, hours: none }
   limited = Coverage { ..all_day, hours: policy.Window { start: 22, end: 6 } }
   (plain, marked) = each(
     (text([], findings, all_day), text([], findings, limited)),
