@@ -6,6 +6,19 @@ import ./rivals { Rivals }
 
 pub type Count = Int where it >= 1
 
+// The most that each of the first two ways of choosing may take of a sample.
+fn contested_share(count: Int) -> Int { count / 4 }
+fn listed_roles_share(count: Int) -> Int { count / 2 }
+
+// The chance that a request comes from all the combinations, and isn't aimed at a rule.
+const unaimed_chance = 0.25
+
+// The chance that a request is first aimed at one of its rule's rivals.
+const rival_chance = 0.5
+
+// The chance that an aimed role or path is taken as written, and not drawn from its lookalikes.
+const exact_value_chance = 0.75
+
 // How many requests were generated, how many it takes to try every combination, and the hours that
 // both were limited to.
 pub data Coverage { generated: Int, combinations: i128, hours: Window? }
@@ -139,7 +152,7 @@ fn Choices.aim(self, edit request: Request, rule: Rule, edit rng: random.Rng) {
   }
 }
 
-// Half of these requests take their other fields from one of the rule's rivals.
+// Some of these requests take their other fields from one of the rule's rivals.
 fn Choices.request_near(
   self,
   rules: [Rule],
@@ -150,7 +163,7 @@ fn Choices.request_near(
   claim @hours.has(result.hour)
 
   var request = @any_request(edit rng)
-  if rng.chance(0.5) and rivals.any_of(at, edit rng) is some(rival) {
+  if rng.chance(rival_chance) and rivals.any_of(at, edit rng) is some(rival) {
     @aim(edit request, rules[rival], edit rng)
   }
 
@@ -159,7 +172,7 @@ fn Choices.request_near(
 }
 
 fn value_near(text: Str, edit rng: random.Rng) -> Text? {
-  if rng.chance(0.75) { "{text}" } else { pick(lookalikes(text), edit rng) }
+  if rng.chance(exact_value_chance) { "{text}" } else { pick(lookalikes(text), edit rng) }
 }
 
 // The values that meet the conditions of two rivals. A field that neither mentions is left out if
@@ -271,7 +284,7 @@ fn Choices.fill(
   // those is new, which keeps the costly draws near a rule to about three for each request.
   var turns = List<Int>()
   while requests.size < count {
-    if rules.is_empty() or rng.chance(0.25) {
+    if rules.is_empty() or rng.chance(unaimed_chance) {
       @add_new_request(edit requests, edit rng)
       continue
     }
@@ -318,9 +331,9 @@ pub fn requests_for(rules: [Rule], count: Count, seed: Int, hours: Window?) -> L
 
   var rng = random.new(seed)
   rivals = Rivals.among(rules, choices.hours)
-  var requests = Set.of(choices.contested_requests(rules, rivals, count / 4, edit rng))
+  var requests = Set.of(choices.contested_requests(rules, rivals, contested_share(count), edit rng))
   for_roles = choices.role_requests(rules)
-  if for_roles.size <= count / 2 { requests.extend(for_roles) }
+  if for_roles.size <= listed_roles_share(count) { requests.extend(for_roles) }
   choices.fill(edit requests, count, rules, rivals, edit rng)
 
   sample = requests.keys()
