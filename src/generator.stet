@@ -1,6 +1,8 @@
 // Makes up requests from the values that a policy names, and from near misses of them.
 import random
-import ./policy { Rule, Window, fits_window }
+import ./combinations { Choices, is_chosen, lookalikes, pick }
+import ./coverage { coverage_of }
+import ./policy { Rule, Window }
 import ./request { Hour, Request }
 import ./rivals { Rivals }
 
@@ -19,155 +21,43 @@ const rival_chance = 0.5
 // The chance that an aimed role or path is taken as written, and not drawn from its lookalikes.
 const exact_value_chance = 0.75
 
-// How many requests were generated, how many it takes to try every combination, and the hours that
-// both were limited to.
-pub data Coverage { generated: Int, combinations: i128, hours: Window? }
-
-pub fn Coverage.is_sample(self) -> Bool { @generated < @combinations }
-
-// The values to choose from for each field.
-type Choices { roles: List<Text?>, paths: List<Text?>, hours: List<Hour?> }
-
-// The text itself, and others that a careless comparison could take for it.
-fn lookalikes(text: Str) -> List<Text?> {
-  var shorter: Text = text
-  _ = shorter.pop()
-  ["{text}", "{text}x", "/x{text}", shorter, text.upper_ascii()]
-}
-
 // The hours on both sides of a boundary.
 fn hours_around(boundary: Int) -> List<Hour?> {
   [(boundary - 1).floor_mod(24), boundary.floor_mod(24)]
 }
 
-// A request can lack an hour only if no hours were chosen.
-spec fn is_chosen(hour: Hour?, chosen: Window?) -> Bool {
-  if chosen is some(window) { hour is some(number) and window.has(number) }
-}
-
-fn hours_to_try(chosen: Window?) -> List<Hour?> {
-  claim every hour: Hour? { result.has(hour) == is_chosen(hour, chosen) }
-
-  var hours = List<Hour?>()
-  if fits_window(none, chosen) { hours.push(none) }
-  for hour in 0..24 {
-    invariant every other: Hour? {
-      hours.has(other) == (is_chosen(other, chosen) and (other else -1) < hour)
-    }
-
-    if fits_window(hour, chosen) { hours.push(hour) }
-  }
-
-  hours
-}
-
-// No rule can name an empty role or path, so those stand for the ones that a policy doesn't know.
-fn Choices.for_policy(rules: [Rule], hours: Window?) -> Choices {
-  var roles = Set<Text?>(), paths = Set<Text?>()
-  roles.extend([none, ""])
-  paths.extend([none, ""])
-
-  for rule in rules {
-    if rule.roles is some(names) {
-      for name in names { roles.extend(lookalikes(name)) }
-    }
-
-    if rule.prefix is some(prefix) { paths.extend(lookalikes(prefix)) }
-  }
-
-  Choices { roles: roles.keys(), paths: paths.keys(), hours: hours_to_try(hours) }
-}
-
-fn Choices.combination_count(self) -> i128 { i128(@roles.size) * @paths.size * @hours.size }
-
-spec fn Choices.has(self, request: Request) -> Bool {
-  @roles.has(request.role) and @paths.has(request.path) and @hours.has(request.hour)
-}
-
-fn Choices.every_request(self) -> List<Request> {
-  claim result.size == @combination_count()
-  claim every request: Request {
-    if @has(request) { result.has(request) }
-  }
-
-  claim every request in result { @hours.has(request.hour) }
-
-  var requests = List<Request>()
-  for role_at, role in @roles {
-    for path_at, path in @paths {
-      invariant requests.size == (role_at * @paths.size + path_at) * @hours.size
-
-      requests.append(@hours.map(hour => Request { role, path, hour }))
-    }
-  }
-
-  requests
-}
-
-fn pick<T: Copy>(items: [T], edit rng: random.Rng) -> T { items[rng.below(items.size)] }
-
-fn Choices.any_request(self, edit rng: random.Rng) -> Request {
-  claim @hours.has(result.hour)
-
-  Request {
-    role: pick(@roles, edit rng),
-    path: pick(@paths, edit rng),
-    hour: pick(@hours, edit rng),
-  }
-}
-
-// Some combination has to be missing from `requests`.
-fn Choices.add_new_request(self, edit requests: Set<Request>, edit rng: random.Rng) {
-  claim requests.size == (old requests).size + 1
-  claim every request in old requests { requests.has(request) }
-  claim every request in requests { (old requests).has(request) or @hours.has(request.hour) }
-
-  loop {
-    if requests.add(@any_request(edit rng)) { return }
-  }
-}
-
-// `count` different requests, or all of them if there are no more than that.
-fn Choices.some_requests(self, count: Size, edit rng: random.Rng) -> List<Request> {
-  claim result.size <= count
-  claim every request in result { @hours.has(request.hour) }
-
-  if @combination_count() <= count { return @every_request() }
-  var requests = Set<Request>()
-  while requests.size < count { @add_new_request(edit requests, edit rng) }
-  requests.keys()
-}
-
 // Moves a request to match the rule or just miss it, which in a large policy would hardly ever come
 // up by chance. The fields that the rule doesn't mention are left alone, and so is the hour if
 // none of the chosen ones is at an edge of the rule's.
-fn Choices.aim(self, edit request: Request, rule: Rule, edit rng: random.Rng) {
-  claim request.hour == old request.hour or @hours.has(request.hour)
+fn aim(choices: Choices, edit request: Request, rule: Rule, edit rng: random.Rng) {
+  claim request.hour == old request.hour or choices.hours.has(request.hour)
 
   if rule.roles is some(names) { request.role = value_near(pick(names, edit rng), edit rng) }
   if rule.prefix is some(prefix) { request.path = value_near(prefix, edit rng) }
   if rule.hours is some(window) {
-    edges = (hours_around(window.start) + hours_around(window.end)).filter(hour => @hours.has(hour))
+    edges = (hours_around(window.start) + hours_around(window.end)).filter(
+      hour => choices.hours.has(hour)
+    )
     if not edges.is_empty() { request.hour = pick(edges, edit rng) }
   }
 }
 
 // Some of these requests take their other fields from one of the rule's rivals.
-fn Choices.request_near(
-  self,
+fn request_near(
+  choices: Choices,
   rules: [Rule],
   at: Int,
   rivals: Rivals,
   edit rng: random.Rng,
 ) -> Request {
-  claim @hours.has(result.hour)
+  claim choices.hours.has(result.hour)
 
-  var request = @any_request(edit rng)
+  var request = choices.any_request(edit rng)
   if rng.chance(rival_chance) and rivals.any_of(at, edit rng) is some(rival) {
-    @aim(edit request, rules[rival], edit rng)
+    aim(choices, edit request, rules[rival], edit rng)
   }
 
-  @aim(edit request, rules[at], edit rng)
+  aim(choices, edit request, rules[at], edit rng)
   request
 }
 
@@ -177,8 +67,8 @@ fn value_near(text: Str, edit rng: random.Rng) -> Text? {
 
 // The values that meet the conditions of two rivals. A field that neither mentions is left out if
 // it may be, and the path is the shortest that will do, so that few other rules get in the way.
-fn Choices.matching_both(self, one: Rule, other: Rule) -> Choices {
-  claim every hour in result.hours { @hours.has(hour) }
+fn matching_both(choices: Choices, one: Rule, other: Rule) -> Choices {
+  claim every hour in result.hours { choices.hours.has(hour) }
 
   var roles = Set<Text?>()
   if (one.roles else other.roles) is some(names) {
@@ -190,7 +80,7 @@ fn Choices.matching_both(self, one: Rule, other: Rule) -> Choices {
     roles.add(none)
   }
 
-  var hours = @hours.filter(hour => one.holds_at(hour) and other.holds_at(hour))
+  var hours = choices.hours.filter(hour => one.holds_at(hour) and other.holds_at(hour))
   if hours.has(none) { hours = [none] }
 
   is_longer = (one.prefix?.size else 0) > (other.prefix?.size else 0)
@@ -201,22 +91,22 @@ fn Choices.matching_both(self, one: Rule, other: Rule) -> Choices {
 
 // At most `count` requests whose verdict may depend on the order of two rules. Each pair of rules
 // gets an equal share.
-fn Choices.contested_requests(
-  self,
+fn contested_requests(
+  choices: Choices,
   rules: [Rule],
   rivals: Rivals,
   count: Int,
   edit rng: random.Rng,
 ) -> List<Request> {
   claim result.size <= max(count, 0)
-  claim every request in result { @hours.has(request.hour) }
+  claim every request in result { choices.hours.has(request.hour) }
 
   var requests = List<Request>()
   pairs = rivals.overlapping_pairs(count, edit rng)
   for at, (one, other) in pairs {
     invariant requests.size <= if at == 0 { 0 } else { at * (count / pairs.size) }
 
-    overlap = @matching_both(rules[one], rules[other])
+    overlap = matching_both(choices, rules[one], rules[other])
     requests.append(overlap.some_requests(count / pairs.size, edit rng))
   }
 
@@ -246,12 +136,12 @@ spec fn tries_each_role(requests: [Request], rule: Rule) -> Bool {
 
 // A request for each role of each rule, which meets all of that rule's conditions. It's the
 // smallest that does, so that few other rules get in the way.
-fn Choices.role_requests(self, rules: [Rule]) -> List<Request> {
+fn role_requests(choices: Choices, rules: [Rule]) -> List<Request> {
   claim result.size <= listed_roles(rules)
-  claim every request in result { @hours.has(request.hour) }
+  claim every request in result { choices.hours.has(request.hour) }
   claim every rule in rules {
     every hour: Hour? {
-      if @hours.has(hour) and is_in_force_at(rule, hour) { tries_each_role(result, rule) }
+      if choices.hours.has(hour) and is_in_force_at(rule, hour) { tries_each_role(result, rule) }
     }
   }
 
@@ -260,16 +150,20 @@ fn Choices.role_requests(self, rules: [Rule]) -> List<Request> {
     invariant requests.size <= listed_roles(rules[..at])
 
     names = rule.roles else continue
-    earliest = @hours.find_where(hour => rule.holds_at(hour)) else continue
-    requests.append(names.map(role => Request { role, path: rule.prefix, hour: @hours[earliest] }))
+    earliest = choices.hours.find_where(hour => rule.holds_at(hour)) else continue
+    requests.append(names.map(role => Request {
+      role,
+      path: rule.prefix,
+      hour: choices.hours[earliest],
+    }))
   }
 
   requests
 }
 
 // Adds requests until there are `count`, which has to be fewer than the combinations.
-fn Choices.fill(
-  self,
+fn fill(
+  choices: Choices,
   edit requests: Set<Request>,
   count: Int,
   rules: [Rule],
@@ -278,14 +172,16 @@ fn Choices.fill(
 ) {
   claim requests.size == max(count, (old requests).size)
   claim every request in old requests { requests.has(request) }
-  claim every request in requests { (old requests).has(request) or @hours.has(request.hour) }
+  claim every request in requests {
+    (old requests).has(request) or choices.hours.has(request.hour)
+  }
 
   // The rules take turns. The requests near them can run out, so others are mixed in. Each of
   // those is new, which keeps the costly draws near a rule to about three for each request.
   var turns = List<Int>()
   while requests.size < count {
     if rules.is_empty() or rng.chance(unaimed_chance) {
-      @add_new_request(edit requests, edit rng)
+      choices.add_new_request(edit requests, edit rng)
       continue
     }
 
@@ -295,7 +191,7 @@ fn Choices.fill(
     }
 
     turn = turns.pop() else panic("the turns were just refilled")
-    requests.add(@request_near(rules, turn, rivals, edit rng))
+    requests.add(request_near(choices, rules, turn, rivals, edit rng))
   }
 }
 
@@ -331,10 +227,11 @@ pub fn requests_for(rules: [Rule], count: Count, seed: Int, hours: Window?) -> L
 
   var rng = random.new(seed)
   rivals = Rivals.among(rules, choices.hours)
-  var requests = Set.of(choices.contested_requests(rules, rivals, contested_share(count), edit rng))
-  for_roles = choices.role_requests(rules)
+  var requests =
+    Set.of(contested_requests(choices, rules, rivals, contested_share(count), edit rng))
+  for_roles = role_requests(choices, rules)
   if for_roles.size <= listed_roles_share(count) { requests.extend(for_roles) }
-  choices.fill(edit requests, count, rules, rivals, edit rng)
+  fill(choices, edit requests, count, rules, rivals, edit rng)
 
   sample = requests.keys()
   prove every request in sample { choices.hours.has(request.hour) }
@@ -354,14 +251,4 @@ pub fn requests_for(rules: [Rule], count: Count, seed: Int, hours: Window?) -> L
   }
 
   sample
-}
-
-pub fn coverage_of(rules: [Rule], requests: [Request], hours: Window?) -> Coverage {
-  claim result.hours == hours
-
-  Coverage {
-    generated: requests.size,
-    combinations: Choices.for_policy(rules, hours).combination_count(),
-    hours,
-  }
 }

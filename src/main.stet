@@ -3,6 +3,7 @@ import cli
 import io
 import system
 import ./compiler
+import ./coverage { coverage_of }
 import ./cross_check
 import ./generator
 import ./parser
@@ -52,11 +53,7 @@ fn run(options: Options) -> Bool {
   claim if succeeds and not options.summary {
     any cross_check.run(rules, requests, _) returned findings {
       io.printed()
-          == report.text(
-            rules,
-            findings,
-            generator.coverage_of(rules, requests, options.hours),
-          ).bytes
+          == report.text(rules, findings, coverage_of(rules, requests, options.hours)).bytes
         and result == every _, outcome in findings.outcomes { outcome == :agreed }
     }
   }
@@ -69,7 +66,7 @@ fn run(options: Options) -> Bool {
             == report.summary_text(
               rules,
               outcomes,
-              generator.coverage_of(rules, requests, options.hours),
+              coverage_of(rules, requests, options.hours),
             ).bytes
           and result == every _, outcome in outcomes { outcome == :agreed }
       }
@@ -93,7 +90,7 @@ fn run(options: Options) -> Bool {
   }
 
   requests = generator.requests_for(rules, options.requests, options.seed, options.hours)
-  coverage = generator.coverage_of(rules, requests, options.hours)
+  coverage = coverage_of(rules, requests, options.hours)
   var findings = cross_check.run(rules, requests, request => older.ask(request))
   text = if options.summary {
     findings.outcomes =

@@ -3,7 +3,7 @@ import json
 import system
 import ./bytecode { Fault }
 import ./cross_check { Findings, Outcome, Outcomes, size_of }
-import ./generator { Coverage }
+import ./coverage { Coverage }
 import ./policy { Decision, Rule }
 import ./request { Request, Verdict }
 import ./summary { Cause, Entry }
