@@ -1,8 +1,8 @@
 // Finds the rules that give opposite verdicts for some role and path, so that their order may
 // matter. That can mean comparing every pair, so each rule is first cut down to an outline.
 import random
-import ./policy { Rule }
-import ./request { Hour, Verdict }
+import ../policy { Rule }
+import ../request { Hour, Verdict }
 
 // `roles` are sorted numbers, and leave out any role that no opposite rule lists. `hours` has a bit
 // for each of the hours to try at which the rule is in force.

@@ -1,7 +1,7 @@
 import random
-import ./drawn_policies { Prefix, Role, DrawnRules, rules_of }
-import ./parser
-import ./request { Request }
+import ../drawn_policies { Prefix, Role, DrawnRules, rules_of }
+import ../parser
+import ../request { Request }
 
 // With at most 6 rules, 100 draws come across every rival.
 fn Rivals.of_rule(self, at: Int) -> List<Int> {
