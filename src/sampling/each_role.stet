@@ -24,16 +24,21 @@ pub spec fn tries_each_role(requests: [Request], rule: Rule) -> Bool {
   }
 }
 
+// Every rule that's in force at one of these hours is tried with each of its roles.
+pub spec fn tries_rules_in_force(requests: [Request], rules: [Rule], hours: [Hour?]) -> Bool {
+  every rule in rules {
+    every hour: Hour? {
+      if hours.has(hour) and is_in_force_at(rule, hour) { tries_each_role(requests, rule) }
+    }
+  }
+}
+
 // A request for each role of each rule, which meets all of that rule's conditions. It's the
 // smallest that does, so that few other rules get in the way.
 pub fn role_requests(choices: Choices, rules: [Rule]) -> List<Request> {
   claim result.size <= listed_roles(rules)
   claim every request in result { choices.hours.has(request.hour) }
-  claim every rule in rules {
-    every hour: Hour? {
-      if choices.hours.has(hour) and is_in_force_at(rule, hour) { tries_each_role(result, rule) }
-    }
-  }
+  claim tries_rules_in_force(result, rules, choices.hours)
 
   var requests = List<Request>()
   for at, rule in rules {
