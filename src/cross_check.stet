@@ -4,8 +4,9 @@ part shrinking, proofs/shrinking
 
 import ./bytecode { Fault }
 import ./compiler { Answer }
+import ./order { comes_before, is_smaller, size_and_text_of, size_of, sorted_by_size_and_text }
 import ./policy { Decision, Rule }
-import ./request { Hour, Request, comes_before, is_reduction, is_smaller }
+import ./request { Hour, Request, is_reduction }
 
 pub type Outcome = agreed | disagreed | crashed | bad_bytecode(Fault) | unchecked
 
@@ -38,39 +39,6 @@ fn judge(rules: [Rule], request: Request, answer: Answer) -> Outcome {
   }
 }
 
-// The order in which requests count as smaller. Shorter text breaks a tie.
-pub fn size_of(request: Request) -> (Int, Int, Int) {
-  (request.rank(), request.path?.size else 0, request.role?.size else 0)
-}
-
-// The report's list of crashes is sorted by `size_of` too.
-pub proof fn size_of_puts_the_smaller_first(a: Request, b: Request) {
-  claim (size_of(a) < size_of(b)) == is_smaller(a, b)
-}
-
-// A summary's order. It breaks the ties of `size_of` by the path and then the role, with an absent
-// field first.
-pub fn order_of(request: Request) -> ((Int, Int, Int), (Bool, Text), (Bool, Text)) {
-  (size_of(request), absent_first(request.path), absent_first(request.role))
-}
-
-fn absent_first(field: Text?) -> (Bool, Text) { (field is not none, field else "") }
-
-pub proof fn order_of_is_the_summarys_order(a: Request, b: Request) {
-  claim (order_of(a) < order_of(b)) == comes_before(a, b)
-  claim (order_of(a) == order_of(b)) == (a == b)
-  claim if is_reduction(a, b) { order_of(a) < order_of(b) }
-}
-
-pub fn smallest_first(requests: [Request]) -> List<Request> {
-  claim every request: Request { result.has(request) == requests.has(request) }
-  claim every at, request in result {
-    every earlier in 0..at { not comes_before(request, result[earlier]) }
-  }
-
-  requests.sorted_by(request => order_of(request))
-}
-
 pub spec fn has_failed(outcomes: Outcomes, request: Request) -> Bool {
   outcomes.get(request) is some(:disagreed | :crashed | :bad_bytecode(_))
 }
@@ -99,7 +67,8 @@ fn disagrees(outcomes: Outcomes, request: Request) -> Bool {
   outcomes.get(request) is some(:disagreed)
 }
 
-fn smallest_disagreement(outcomes: Outcomes, among: [Request]) -> Request? {
+// If several are equally small, it's the one that comes first in `among`.
+fn first_smallest_disagreement(outcomes: Outcomes, among: [Request]) -> Request? {
   claim (result is none) == every request in among { not disagrees(outcomes, request) }
   claim if result is some(smallest) {
     among.has(smallest) and disagrees(outcomes, smallest) and every request in among {
@@ -175,12 +144,12 @@ pub fn run(rules: [Rule], requests: [Request], compile: fn(Request) -> Answer) -
 
   var outcomes = Outcomes()
   try_each(rules, requests, edit outcomes, compile)
-  first = smallest_disagreement(outcomes, requests)
+  first = first_smallest_disagreement(outcomes, requests)
     else return Findings { outcomes, smallest: none }
 
   // A reduction's own reductions are among these, so one round is enough.
   reductions = first.reductions()
   try_each(rules, reductions, edit outcomes, compile)
-  smallest = smallest_disagreement(outcomes, reductions) else first
+  smallest = first_smallest_disagreement(outcomes, reductions) else first
   Findings { outcomes, smallest }
 }

@@ -52,6 +52,13 @@ test "the shorter text wins a tie" {
   expect findings.smallest == Request { path: "/a" }
 }
 
+test "of two requests of one size, the plain report picks the first, and a summary goes by text" {
+  requests = [Request { role: "zed" }, Request { role: "amy" }]
+  findings = run([], requests, request => if request.role is none { denying } else { allowing })
+  expect findings.smallest == requests[0]
+  expect summary.entries([], findings.outcomes)[0].example == requests[1]
+}
+
 test "fewer fields come first, then the earlier hour, the shorter path and the shorter role" {
   ascending = [
     Request { role: "aaa" },

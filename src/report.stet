@@ -2,8 +2,9 @@
 import json
 import system
 import ./bytecode { Fault }
-import ./cross_check { Findings, Outcome, Outcomes, size_of }
 import ./coverage { Coverage }
+import ./cross_check { Findings, Outcome, Outcomes }
+import ./order { size_of }
 import ./policy { Decision, Rule }
 import ./request { Request, Verdict }
 import ./summary { Cause, Entry }

@@ -6,35 +6,6 @@ pub type Hour = Int where 0 <= it <= 23
 // Any field may be absent. A condition on an absent field doesn't hold.
 pub data Request { role: Text? = none, path: Text? = none, hour: Hour? = none }
 
-// Fewer fields rank lower, and then an earlier hour does.
-pub fn Request.rank(self) -> Int {
-  role = if @role is none { 0 } else { 24 }
-  path = if @path is none { 0 } else { 24 }
-  hour = if @hour is some(number) { 24 + number } else { 0 }
-  role + path + hour
-}
-
-spec fn field_count(request: Request) -> Int {
-  [request.role is not none, request.path is not none, request.hour is not none].count(has => has)
-}
-
-// The smaller request has fewer fields, then the earlier hour, the shorter path and the shorter
-// role. In those last three, an absent field counts as 0.
-pub spec fn is_smaller(a: Request, b: Request) -> Bool {
-  (field_count(a), a.hour else 0, a.path?.size else 0, a.role?.size else 0)
-    < (field_count(b), b.hour else 0, b.path?.size else 0, b.role?.size else 0)
-}
-
-spec fn sorts_before(a: Text?, b: Text?) -> Bool {
-  b is some(later) and (if a is some(earlier) { earlier < later })
-}
-
-// A summary's order, in which a tie goes by the path and then the role, with an absent field first.
-pub spec fn comes_before(a: Request, b: Request) -> Bool {
-  if is_smaller(a, b) or is_smaller(b, a) { return is_smaller(a, b) }
-  if a.path != b.path { sorts_before(a.path, b.path) } else { sorts_before(a.role, b.role) }
-}
-
 // What's left of `whole` after dropping some of its fields, moving its hour toward zero, or both.
 pub spec fn is_reduction(part: Request, whole: Request) -> Bool {
   part != whole

@@ -9,7 +9,3 @@ test "a reduction drops fields or lowers the hour" {
     Request { role: "a", hour: 0 },
   ])
 }
-
-test "a reduction has a lower rank" (request: Request) {
-  expect request.reductions().all(part => part.rank() < request.rank())
-}

@@ -74,7 +74,7 @@ fn shrink(
       or (reductions.has(part) and comes_before(part, result))
   }
 
-  ascending = smallest_first(reductions)
+  ascending = sorted_by_size_and_text(reductions)
   for at, part in ascending {
     invariant adds_answers(rules, old outcomes, outcomes)
     invariant every i in 0..at {
@@ -102,7 +102,7 @@ fn could_be_example(
   outcomes: Outcomes,
 ) -> Bool {
   if examples.get(policy.decide(rules, request)) is some(example) {
-    if order_of(example) <= order_of(request) { return false }
+    if size_and_text_of(example) <= size_and_text_of(request) { return false }
   }
 
   is_minimal(outcomes, request)
@@ -192,7 +192,8 @@ fn shrink_disagreements(rules: [Rule], edit outcomes: Outcomes, compile: fn(Requ
   }
 
   var examples = Examples(), shapes = Set<Shape>()
-  ascending = smallest_first(outcomes.keys().filter(request => disagrees(outcomes, request)))
+  ascending =
+    sorted_by_size_and_text(outcomes.keys().filter(request => disagrees(outcomes, request)))
   for at, request in ascending {
     invariant adds_answers(rules, old outcomes, outcomes)
 
@@ -219,7 +220,7 @@ fn shrink_failures(rules: [Rule], edit outcomes: Outcomes, compile: fn(Request) 
   claim adds_answers(rules, old outcomes, outcomes)
   claim is_shrunk(rules, outcomes)
 
-  ascending = smallest_first(
+  ascending = sorted_by_size_and_text(
     outcomes.keys().filter(request => outcomes.get(request) is some(:crashed | :bad_bytecode(_)))
   )
   for at, request in ascending {

@@ -2,11 +2,10 @@
 part proofs/summary
 
 import ./bytecode { Fault }
-import ./cross_check {
-  Outcome, Outcomes, has_alike_reduction, has_failed, is_minimal, order_of, smallest_first,
-}
+import ./cross_check { Outcome, Outcomes, has_alike_reduction, has_failed, is_minimal }
+import ./order { comes_before, size_and_text_of, sorted_by_size_and_text }
 import ./policy { Decision, Rule }
-import ./request { Request, comes_before, is_reduction }
+import ./request { Request, is_reduction }
 
 // What an entry's requests have in common: the rules' decision, or the example that they reduce to.
 pub type Cause = disagreed(Decision) | crashed(Request) | bad_bytecode(Fault, Request)
@@ -35,7 +34,7 @@ fn smallest_alike(outcomes: Outcomes, request: Request) -> Request {
 
   outcome = outcomes.get(request)
   alike = request.reductions().filter(part => outcomes.get(part) == outcome)
-  alike.min_by(part => order_of(part)) else request
+  alike.min_by(part => size_and_text_of(part)) else request
 }
 
 // It's none if the request didn't fail.
@@ -65,7 +64,7 @@ fn example_among(outcomes: Outcomes, requests: [Request]) -> Request? {
       }
   }
 
-  smallest_first(requests).first_where(request => is_minimal(outcomes, request))
+  sorted_by_size_and_text(requests).first_where(request => is_minimal(outcomes, request))
 }
 
 fn entry_for(outcomes: Outcomes, cause: Cause, requests: [Request]) -> Entry {
@@ -198,6 +197,6 @@ pub fn entries(rules: [Rule], outcomes: Outcomes) -> List<Entry> {
 
   found.sorted_by(entry => {
     (section, line, example) = entry.cause.place()
-    (Int(section), line, order_of(example))
+    (Int(section), line, size_and_text_of(example))
   })
 }
