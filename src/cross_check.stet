@@ -39,6 +39,7 @@ fn judge(rules: [Rule], request: Request, answer: Answer) -> Outcome {
   }
 }
 
+// A request can fail in three ways. One that went unchecked hasn't failed.
 pub spec fn has_failed(outcomes: Outcomes, request: Request) -> Bool {
   outcomes.get(request) is some(:disagreed | :crashed | :bad_bytecode(_))
 }

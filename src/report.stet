@@ -34,7 +34,7 @@ table opposite(verdict: Verdict) -> Verdict {
 fn has_verdict(outcome: Outcome) -> Bool { outcome is :agreed | :disagreed }
 
 // A line for each request that crashed or got bad bytecode, with the smallest first.
-fn failures(outcomes: Outcomes) -> Text {
+fn crash_and_bad_bytecode_lines(outcomes: Outcomes) -> Text {
   var text = ""
   for entry in outcomes.entry_list().sorted_by(entry => size_of(entry.key)) {
     match entry.value {
@@ -145,7 +145,7 @@ pub fn text(rules: [Rule], findings: Findings, coverage: Coverage) -> Text {
   claim result.ends_with(" tries them all\n") == coverage.is_sample()
   claim result.ends_with(ending(findings.outcomes, coverage))
 
-  var body = failures(findings.outcomes)
+  var body = crash_and_bad_bytecode_lines(findings.outcomes)
   if findings.smallest is some(smallest) {
     body.add(disagreement(rules, smallest, findings.outcomes))
   }

@@ -48,7 +48,7 @@ spec fn keeps_outcomes(earlier: Outcomes, outcomes: Outcomes) -> Bool {
 
 // Tries these reductions of the request, smallest first, until one has its outcome. It returns that
 // one, or else the request.
-fn shrink(
+fn try_until_alike(
   rules: [Rule],
   request: Request,
   reductions: [Request],
@@ -118,9 +118,10 @@ fn shape_of(request: Request) -> Shape {
   }
 }
 
-// Since the smallest reductions go first, whatever this finds, of any kind, has had its own
-// reductions tried, and shrinking a crash costs at most one more crash.
-fn minimize(
+// Returns the smallest reduction that has the request's outcome, or else the request. Since the
+// smallest go first, whatever this finds, of any kind, has had its own reductions tried, and
+// shrinking a crash costs at most one more crash.
+fn find_minimal_form(
   rules: [Rule],
   request: Request,
   edit outcomes: Outcomes,
@@ -136,7 +137,7 @@ fn minimize(
     (old outcomes).has(part) or is_settled(rules, outcomes, part)
   }
 
-  minimal = shrink(rules, request, request.reductions(), edit outcomes, compile)
+  minimal = try_until_alike(rules, request, request.reductions(), edit outcomes, compile)
   prove every part, _ in outcomes {
     (old outcomes).has(part) or has_every_reduction(outcomes, part)
   }
@@ -144,7 +145,9 @@ fn minimize(
   minimal
 }
 
-fn shrink_disagreement(
+// Tries just enough to learn whether this disagreement, or one that it shrinks to, is the best
+// example so far for a line.
+fn settle_disagreement(
   rules: [Rule],
   request: Request,
   edit examples: Examples,
@@ -167,7 +170,7 @@ fn shrink_disagreement(
   // If a line has no example, each of its thousands of requests has to be shrunk. They tend to
   // shrink alike, so trying the shapes that earlier ones ended in saves dozens of tries for each.
   guesses = request.reductions().filter(part => shapes.has(shape_of(part)))
-  start = shrink(rules, request, guesses, edit outcomes, compile)
+  start = try_until_alike(rules, request, guesses, edit outcomes, compile)
   prove every part: Request {
     if disagrees(outcomes, part) { (old outcomes).has(part) or part == start }
   }
@@ -176,7 +179,7 @@ fn shrink_disagreement(
   if not could_be_example(rules, start, examples, outcomes) { return }
 
   spec guessed = outcomes
-  minimal = minimize(rules, start, edit outcomes, compile)
+  minimal = find_minimal_form(rules, start, edit outcomes, compile)
   proof examples_stay(rules, guessed, outcomes, examples)
   shapes.add(shape_of(minimal))
   if could_be_example(rules, minimal, examples, outcomes) {
@@ -185,7 +188,11 @@ fn shrink_disagreement(
 }
 
 // Finds a minimal example for each line that decides a disagreement, if it has one.
-fn shrink_disagreements(rules: [Rule], edit outcomes: Outcomes, compile: fn(Request) -> Answer) {
+fn find_example_for_each_line(
+  rules: [Rule],
+  edit outcomes: Outcomes,
+  compile: fn(Request) -> Answer,
+) {
   claim adds_answers(rules, old outcomes, outcomes)
   claim every request: Request {
     if disagrees(outcomes, request) { is_settled(rules, outcomes, request) }
@@ -206,13 +213,17 @@ fn shrink_disagreements(rules: [Rule], edit outcomes: Outcomes, compile: fn(Requ
     }
 
     spec earlier = outcomes
-    shrink_disagreement(rules, request, edit examples, edit shapes, edit outcomes, compile)
+    settle_disagreement(rules, request, edit examples, edit shapes, edit outcomes, compile)
     proof stays_settled(rules, earlier, outcomes)
   }
 }
 
 // Shrinks each crash and each request with bad bytecode, unless it reduces to another like it.
-fn shrink_failures(rules: [Rule], edit outcomes: Outcomes, compile: fn(Request) -> Answer) {
+fn settle_crashes_and_bad_bytecode(
+  rules: [Rule],
+  edit outcomes: Outcomes,
+  compile: fn(Request) -> Answer,
+) {
   proved require every request: Request {
     if disagrees(outcomes, request) { is_settled(rules, outcomes, request) }
   }
@@ -232,7 +243,10 @@ fn shrink_failures(rules: [Rule], edit outcomes: Outcomes, compile: fn(Request) 
     }
 
     spec earlier = outcomes
-    if is_minimal(outcomes, request) { _ = minimize(rules, request, edit outcomes, compile) }
+    if is_minimal(outcomes, request) {
+      _ = find_minimal_form(rules, request, edit outcomes, compile)
+    }
+
     prove is_settled(rules, outcomes, request)
     proof stays_settled(rules, earlier, outcomes)
   }
@@ -250,7 +264,7 @@ pub fn shrink_for_summary(
   var outcomes = found
 
   // Disagreements go first, since shrinking a crash is likelier to lose the compiler.
-  shrink_disagreements(rules, edit outcomes, compile)
-  shrink_failures(rules, edit outcomes, compile)
+  find_example_for_each_line(rules, edit outcomes, compile)
+  settle_crashes_and_bad_bytecode(rules, edit outcomes, compile)
   outcomes
 }
