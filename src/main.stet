@@ -4,7 +4,7 @@ import io
 import system
 import ./compiler
 import ./coverage { coverage_of }
-import ./cross_check
+import ./cross_check { Outcomes }
 import ./generator
 import ./parser
 import ./policy { Window }
@@ -30,6 +30,12 @@ Options is cli.Cli {
 
 type Failure = bad_policy(Text) | write_failed(Text)
 
+fn print_report(text: Str) {
+  io.write_stdout(text) catch e { fail Failure.write_failed("the report is incomplete: {e}") }
+}
+
+fn have_all_agreed(outcomes: Outcomes) -> Bool { outcomes.all((_, outcome) => outcome is :agreed) }
+
 // Returns whether the two verdicts agreed on every request.
 fn run(options: Options) -> Bool {
   // The file is read once, so both readings and every rebuild have the same policy.
@@ -53,7 +59,7 @@ fn run(options: Options) -> Bool {
   claim if succeeds and not options.summary {
     any cross_check.run(rules, requests, _) returned findings {
       io.printed()
-          == report.text(rules, findings, coverage_of(rules, requests, options.hours)).bytes
+          == report.plain_text(rules, findings, coverage_of(rules, requests, options.hours)).bytes
         and result == every _, outcome in findings.outcomes { outcome == :agreed }
     }
   }
@@ -91,18 +97,16 @@ fn run(options: Options) -> Bool {
 
   requests = generator.requests_for(rules, options.requests, options.seed, options.hours)
   coverage = coverage_of(rules, requests, options.hours)
-  var findings = cross_check.run(rules, requests, request => older.ask(request))
-  text = if options.summary {
-    findings.outcomes =
+  findings = cross_check.run(rules, requests, request => older.ask(request))
+  if options.summary {
+    outcomes =
       cross_check.shrink_for_summary(rules, findings.outcomes, request => older.ask(request))
-    report.summary_text(rules, findings.outcomes, coverage)
+    print_report(report.summary_text(rules, outcomes, coverage))
+    have_all_agreed(outcomes)
   } else {
-    report.text(rules, findings, coverage)
+    print_report(report.plain_text(rules, findings, coverage))
+    have_all_agreed(findings.outcomes)
   }
-
-  io.write_stdout(text) catch e { fail Failure.write_failed("the report is incomplete: {e}") }
-
-  findings.outcomes.all((_, outcome) => outcome is :agreed)
 }
 
 fn report_error(exit_code: u8, message: Str) -> u8 {

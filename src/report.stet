@@ -141,7 +141,7 @@ fn ending(outcomes: Outcomes, coverage: Coverage) -> Text {
   lines
 }
 
-pub fn text(rules: [Rule], findings: Findings, coverage: Coverage) -> Text {
+pub fn plain_text(rules: [Rule], findings: Findings, coverage: Coverage) -> Text {
   claim result.ends_with(" tries them all\n") == coverage.is_sample()
   claim result.ends_with(ending(findings.outcomes, coverage))
 

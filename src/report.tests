@@ -5,7 +5,9 @@ import ./parser
 fn report_of(source: Str, requests: [Request], compile: fn(Request) -> Answer) -> List<Text> {
   rules = parser.parse(source)
   coverage = Coverage { generated: requests.size, combinations: requests.size, hours: none }
-  text(rules, cross_check.run(rules, requests, compile), coverage).lines().map(line => "{line}")
+  plain_text(rules, cross_check.run(rules, requests, compile), coverage)
+    .lines()
+    .map(line => "{line}")
 }
 
 test "a run with nothing wrong has only its totals" {
@@ -138,8 +140,8 @@ test "whatever the compiler replies, the report matches a plain model" (replies:
 
 test "whatever the compiler replies, a sample adds one line, after the totals" (replies: Replies) {
   findings = findings_from(replies)
-  expect text([], findings, Coverage { generated: 1, combinations: 2, hours: none })
-    == text([], findings, Coverage { generated: 1, combinations: 1, hours: none })
+  expect plain_text([], findings, Coverage { generated: 1, combinations: 2, hours: none })
+    == plain_text([], findings, Coverage { generated: 1, combinations: 1, hours: none })
       + "this was a sample of 1 out of 2 combinations; --requests 2 tries them all\n"
 }
 
@@ -226,7 +228,7 @@ test "whatever the compiler replies, chosen hours add one line, just before the 
   all_day = Coverage { generated: 1, combinations: if is_sample { 2 } else { 1 }, hours: none }
   limited = Coverage { ..all_day, hours: policy.Window { start: 22, end: 6 } }
   (plain, marked) = each(
-    (text([], findings, all_day), text([], findings, limited)),
+    (plain_text([], findings, all_day), plain_text([], findings, limited)),
     (summary_text([], outcomes, all_day), summary_text([], outcomes, limited)),
   )
 
