@@ -51,25 +51,21 @@ fn reason_for(decision: Decision) -> Text {
   if decision.line_number is some(number) { "line {number}" } else { "no rule matches" }
 }
 
-fn outcomes_of_reductions(example: Request, outcomes: Outcomes) -> List<Outcome> {
-  example.reductions().map(part => outcomes.get(part) else panic("every reduction was tried"))
-}
+// A line to follow an example, if any of its reductions leave it in doubt whether it's minimal. For
+// a disagreement, those are the ones that got no verdict, and otherwise those that went unchecked.
+fn doubt_notice(example: Request, outcomes: Outcomes) -> Text {
+  is_disagreement = outcomes.get(example) is some(:disagreed)
+  smaller = example.reductions().map(part => outcomes.get(part) else panic("each was tried"))
+  doubts = smaller.count(outcome => {
+    if is_disagreement { not has_verdict(outcome) } else { outcome is :unchecked }
+  })
 
-// A line to follow a disagreement, if any of its reductions got no verdict.
-fn undecided_notice(example: Request, outcomes: Outcomes) -> Text {
-  smaller = outcomes_of_reductions(example, outcomes)
-  undecided = smaller.count(outcome => not has_verdict(outcome))
-  if undecided == 0 { return "" }
-  "  no smaller form of it disagrees, but {undecided} of {smaller.size} got no verdict\n"
-}
-
-// A line to follow a crash or bad bytecode, if the compiler was lost before all of its reductions
-// were tried.
-fn unchecked_notice(example: Request, outcomes: Outcomes) -> Text {
-  smaller = outcomes_of_reductions(example, outcomes)
-  unchecked = smaller.count(outcome => outcome is :unchecked)
-  if unchecked == 0 { return "" }
-  "  {unchecked} of {smaller.size} smaller forms went unchecked\n"
+  if doubts == 0 { return "" }
+  if is_disagreement {
+    "  no smaller form of it disagrees, but {doubts} of {smaller.size} got no verdict\n"
+  } else {
+    "  {doubts} of {smaller.size} smaller forms went unchecked\n"
+  }
 }
 
 fn disagreement(rules: [Rule], smallest: Request, outcomes: Outcomes) -> Text {
@@ -77,7 +73,7 @@ fn disagreement(rules: [Rule], smallest: Request, outcomes: Outcomes) -> Text {
   var text = "smallest disagreement: {describe(smallest)}\n"
   text.add("  the rules say {decision.verdict} ({reason_for(decision)}), ")
   text.add("but the bytecode says {opposite(decision.verdict)}\n")
-  text + undecided_notice(smallest, outcomes)
+  text + doubt_notice(smallest, outcomes)
 }
 
 fn heading(cause: Cause) -> Text {
@@ -94,12 +90,7 @@ fn heading(cause: Cause) -> Text {
 fn entry_text(entry: Entry, outcomes: Outcomes) -> Text {
   title = "{heading(entry.cause)}: {entry.count.with_noun("request", "requests")}\n"
   example = entry.example else return title + "  each shrinks to a disagreement in another entry\n"
-  notice = match entry.cause {
-    :disagreed(_) => undecided_notice(example, outcomes)
-    :crashed(_) | :bad_bytecode(_, _) => unchecked_notice(example, outcomes)
-  }
-
-  "{title}  smallest: {describe(example)}\n{notice}"
+  "{title}  smallest: {describe(example)}\n{doubt_notice(example, outcomes)}"
 }
 
 fn totals(outcomes: Outcomes) -> Text {
