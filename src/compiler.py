@@ -7,7 +7,7 @@ import signal
 import sys
 from contextlib import contextmanager
 
-from stet import Instruction, Request, Test, Verdict
+from stet import Instruction, Reply, Request, Test, Verdict
 
 IMPORT_SECONDS = 60
 STDERR = 2  # The compiler may have replaced or closed sys.stderr.
@@ -131,16 +131,16 @@ class Compiler:
             print(f"loading the policy: {error!a}", file=sys.stderr, flush=True)
             raise
 
-    def compile(self, request: Request) -> list[Instruction] | None:
+    def compile(self, request: Request) -> Reply:
         if self.older is None:
-            return None
+            return Reply.not_loaded
         try:
             with ending_if_hung(self.timeout):
                 code = self.older.compile(request)
                 if isinstance(code, list):
                     code = list(code)  # A subclass may do its work as it's read.
             # The limit is on the compiler's own time, and converting can take far longer.
-            return self.converter.to_program(code)
+            return Reply.compiled(self.converter.to_program(code))
         except BaseException as error:
             # The exception may have left the compiler half changed. Ending the process makes it a
             # crash like any other, after which the compiler is rebuilt.

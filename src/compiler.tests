@@ -36,10 +36,10 @@ test "code that jumps out of the program is refused, and isn't taken for a crash
 
 test "a compiler that keeps dying before it's asked gets three tries, and is then left alone" {
   var session = start("", 60)
-  for _ in 0..2 { Python.compile.answer_next(none) }
+  for _ in 0..2 { Python.compile.answer_next(:not_loaded) }
   expect session.ask(Request {}) == :code([:answer(:deny)])
 
-  for _ in 0..3 { Python.compile.answer_next(none) }
+  for _ in 0..3 { Python.compile.answer_next(:not_loaded) }
   for _ in 0..2 { expect session.ask(Request {}) == :not_asked }
 }
 
