@@ -6,7 +6,7 @@ import ./bytecode { Fault }
 import ./compiler { Answer }
 import ./order { comes_before, is_smaller, size_and_text_of, size_of, sorted_by_size_and_text }
 import ./policy { Decision, Rule }
-import ./request { Hour, Request, is_reduction }
+import ./request { Hour, Request, is_smaller_form }
 
 pub type Outcome = agreed | disagreed | crashed | bad_bytecode(Fault) | unchecked
 
@@ -44,24 +44,24 @@ pub spec fn has_failed(outcomes: Outcomes, request: Request) -> Bool {
   outcomes.get(request) is some(:disagreed | :crashed | :bad_bytecode(_))
 }
 
-pub spec fn has_alike_reduction(outcomes: Outcomes, request: Request) -> Bool {
+pub spec fn has_alike_smaller_form(outcomes: Outcomes, request: Request) -> Bool {
   any part: Request {
-    is_reduction(part, request) and outcomes.get(part) == outcomes.get(request)
+    is_smaller_form(part, request) and outcomes.get(part) == outcomes.get(request)
   }
 }
 
-pub spec fn has_every_reduction(outcomes: Outcomes, request: Request) -> Bool {
+pub spec fn has_every_smaller_form(outcomes: Outcomes, request: Request) -> Bool {
   every part: Request {
-    if is_reduction(part, request) { outcomes.has(part) }
+    if is_smaller_form(part, request) { outcomes.has(part) }
   }
 }
 
-// Says whether no reduction of the request is known to have the same outcome.
+// Says whether no smaller form of the request is known to have the same outcome.
 pub fn is_minimal(outcomes: Outcomes, request: Request) -> Bool {
-  claim result == not has_alike_reduction(outcomes, request)
+  claim result == not has_alike_smaller_form(outcomes, request)
 
   outcome = outcomes.get(request)
-  not request.reductions().any(part => outcomes.get(part) == outcome)
+  not request.smaller_forms().any(part => outcomes.get(part) == outcome)
 }
 
 fn disagrees(outcomes: Outcomes, request: Request) -> Bool {
@@ -124,10 +124,10 @@ pub fn run(rules: [Rule], requests: [Request], compile: fn(Request) -> Answer) -
   claim (result.smallest is none) == every _, outcome in result.outcomes { outcome != :disagreed }
   claim if result.smallest is some(smallest) { result.outcomes.get(smallest) == :disagreed }
 
-  // It's minimal: each of its reductions was tried, and none of them disagreed.
+  // It's minimal: each of its smaller forms was tried, and none of them disagreed.
   claim if result.smallest is some(smallest) {
     every part: Request {
-      if is_reduction(part, smallest) {
+      if is_smaller_form(part, smallest) {
         result.outcomes.get(part) is some(outcome) and outcome != :disagreed
       }
     }
@@ -148,9 +148,9 @@ pub fn run(rules: [Rule], requests: [Request], compile: fn(Request) -> Answer) -
   first = first_smallest_disagreement(outcomes, requests)
     else return Findings { outcomes, smallest: none }
 
-  // A reduction's own reductions are among these, so one round is enough.
-  reductions = first.reductions()
-  try_each(rules, reductions, edit outcomes, compile)
-  smallest = first_smallest_disagreement(outcomes, reductions) else first
+  // Whatever one of these shrinks to is among them too, so one round is enough.
+  smaller_forms = first.smaller_forms()
+  try_each(rules, smaller_forms, edit outcomes, compile)
+  smallest = first_smallest_disagreement(outcomes, smaller_forms) else first
   Findings { outcomes, smallest }
 }

@@ -92,7 +92,7 @@ test "a compiler that's wrong only once is still reported" {
 
 type Mistake = wrong | crash
 
-// With just one role and one path, a made-up compiler's mistakes are often reductions of each
+// With just one role and one path, a made-up compiler's mistakes are often smaller forms of each
 // other.
 fn with_same_names(small: Small) -> Request {
   Request { role: small.role.map(_ => "a"), path: small.path.map(_ => "/b"), hour: small.hour }
@@ -225,7 +225,7 @@ test "whatever a sample leaves out, a summary's examples are minimal" (
   for entry in summary.entries(rules, outcomes) {
     example = entry.example else continue
     outcome = truth.get(example) else panic("it failed")
-    expect example.reductions().all(part => outcomes.has(part))
+    expect example.smaller_forms().all(part => outcomes.has(part))
     expect minimal_among(requests_with(truth, outcome)).has(example)
   }
 }

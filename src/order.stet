@@ -1,7 +1,7 @@
 // The two orders of requests. Both put the smaller first, and they differ only in a tie:
 // - The plain report goes by size alone, and keeps a tie in the order that it was met.
 // - A summary goes by size and then by text, so it doesn't matter which was met first.
-import ./request { Request, is_reduction }
+import ./request { Request, is_smaller_form }
 
 spec fn field_count(request: Request) -> Int {
   [request.role is not none, request.path is not none, request.hour is not none].count(has => has)
@@ -45,7 +45,7 @@ fn absent_first(field: Text?) -> (Bool, Text) { (field is not none, field else "
 pub proof fn size_and_text_give_the_summarys_order(a: Request, b: Request) {
   claim (size_and_text_of(a) < size_and_text_of(b)) == comes_before(a, b)
   claim (size_and_text_of(a) == size_and_text_of(b)) == (a == b)
-  claim if is_reduction(a, b) { size_and_text_of(a) < size_and_text_of(b) }
+  claim if is_smaller_form(a, b) { size_and_text_of(a) < size_and_text_of(b) }
 }
 
 pub fn sorted_by_size_and_text(requests: [Request]) -> List<Request> {

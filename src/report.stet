@@ -51,11 +51,12 @@ fn reason_for(decision: Decision) -> Text {
   if decision.line_number is some(number) { "line {number}" } else { "no rule matches" }
 }
 
-// A line to follow an example, if any of its reductions leave it in doubt whether it's minimal. For
-// a disagreement, those are the ones that got no verdict, and otherwise those that went unchecked.
+// A line to follow an example, if any of its smaller forms leave it in doubt whether it's minimal.
+// For a disagreement, those are the ones that got no verdict, and otherwise those that went
+// unchecked.
 fn doubt_notice(example: Request, outcomes: Outcomes) -> Text {
   is_disagreement = outcomes.get(example) is some(:disagreed)
-  smaller = example.reductions().map(part => outcomes.get(part) else panic("each was tried"))
+  smaller = example.smaller_forms().map(part => outcomes.get(part) else panic("each was tried"))
   doubts = smaller.count(outcome => {
     if is_disagreement { not has_verdict(outcome) } else { outcome is :unchecked }
   })

@@ -23,7 +23,7 @@ test "a disagreement names the line that decides" {
   ]
 }
 
-test "reductions that got no verdict are listed, and not passed off as agreeing" {
+test "smaller forms that got no verdict are listed, and not passed off as agreeing" {
   lines = report_of("", [Request { hour: 4 }], request => match request.hour {
     none => denying
     some(0) => :crashed

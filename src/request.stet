@@ -7,7 +7,7 @@ pub type Hour = Int where 0 <= it <= 23
 pub data Request { role: Text? = none, path: Text? = none, hour: Hour? = none }
 
 // What's left of `whole` after dropping some of its fields, moving its hour toward zero, or both.
-pub spec fn is_reduction(part: Request, whole: Request) -> Bool {
+pub spec fn is_smaller_form(part: Request, whole: Request) -> Bool {
   part != whole
     and (part.role is none or part.role == whole.role)
     and (part.path is none or part.path == whole.path)
@@ -15,8 +15,8 @@ pub spec fn is_reduction(part: Request, whole: Request) -> Bool {
 }
 
 // There are at most 99.
-pub fn Request.reductions(self) -> List<Request> {
-  claim every part: Request { result.has(part) == is_reduction(part, self) }
+pub fn Request.smaller_forms(self) -> List<Request> {
+  claim every part: Request { result.has(part) == is_smaller_form(part, self) }
 
   var found = Set<Request>()
   hour_count = if @hour is some(hour) { hour + 1 } else { 0 }
@@ -24,7 +24,7 @@ pub fn Request.reductions(self) -> List<Request> {
   for hour in 0..hour_count {
     invariant every part: Request {
       found.has(part)
-        == ((part == self or is_reduction(part, self))
+        == ((part == self or is_smaller_form(part, self))
           and (if part.hour is some(lower) { lower < hour }))
     }
 

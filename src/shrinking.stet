@@ -1,7 +1,7 @@
 // Tries the further requests that a summary needs, to know that its examples are minimal.
 part of cross_check
 
-// A disagreement with this decision, whose reductions were all tried and didn't disagree.
+// A disagreement with this decision, whose smaller forms were all tried and didn't disagree.
 pub spec fn is_example_for(
   rules: [Rule],
   outcomes: Outcomes,
@@ -10,15 +10,15 @@ pub spec fn is_example_for(
 ) -> Bool {
   outcomes.get(example) == :disagreed
     and policy.decide(rules, example) == decision
-    and has_every_reduction(outcomes, example)
-    and not has_alike_reduction(outcomes, example)
+    and has_every_smaller_form(outcomes, example)
+    and not has_alike_smaller_form(outcomes, example)
 }
 
 // Either it's known whether the request is minimal, or its line has a smaller example.
 pub spec fn is_settled(rules: [Rule], outcomes: Outcomes, request: Request) -> Bool {
   opaque
-  has_alike_reduction(outcomes, request)
-    or has_every_reduction(outcomes, request)
+  has_alike_smaller_form(outcomes, request)
+    or has_every_smaller_form(outcomes, request)
     or (outcomes.get(request) == :disagreed and any example: Request {
       is_example_for(rules, outcomes, policy.decide(rules, request), example)
         and comes_before(example, request)
@@ -46,23 +46,23 @@ spec fn keeps_outcomes(earlier: Outcomes, outcomes: Outcomes) -> Bool {
   every request, outcome in earlier { outcomes.get(request) == outcome }
 }
 
-// Tries these reductions of the request, smallest first, until one has its outcome. It returns that
-// one, or else the request.
+// Tries these smaller forms of the request, smallest first, until one has its outcome. It returns
+// that one, or else the request.
 fn try_until_alike(
   rules: [Rule],
   request: Request,
-  reductions: [Request],
+  smaller_forms: [Request],
   edit outcomes: Outcomes,
   compile: fn(Request) -> Answer,
 ) -> Request {
   proved require outcomes.has(request)
-  proved require every part in reductions { is_reduction(part, request) }
+  proved require every part in smaller_forms { is_smaller_form(part, request) }
   claim adds_answers(rules, old outcomes, outcomes)
-  claim result == request or is_reduction(result, request)
+  claim result == request or is_smaller_form(result, request)
   claim outcomes.get(result) == outcomes.get(request)
 
-  // It stops at the first reduction that has the request's outcome.
-  claim every part in reductions {
+  // It stops at the first smaller form that has the request's outcome.
+  claim every part in smaller_forms {
     if comes_before(part, result) {
       outcomes.has(part) and outcomes.get(part) != outcomes.get(request)
     }
@@ -71,10 +71,10 @@ fn try_until_alike(
   claim every part, _ in outcomes {
     (old outcomes).has(part)
       or part == result
-      or (reductions.has(part) and comes_before(part, result))
+      or (smaller_forms.has(part) and comes_before(part, result))
   }
 
-  ascending = sorted_by_size_and_text(reductions)
+  ascending = sorted_by_size_and_text(smaller_forms)
   for at, part in ascending {
     invariant adds_answers(rules, old outcomes, outcomes)
     invariant every i in 0..at {
@@ -118,8 +118,8 @@ fn shape_of(request: Request) -> Shape {
   }
 }
 
-// Returns the smallest reduction that has the request's outcome, or else the request. Since the
-// smallest go first, whatever this finds, of any kind, has had its own reductions tried, and
+// Returns the smallest form that has the request's outcome, or else the request. Since the
+// smallest go first, whatever this finds, of any kind, has had its own smaller forms tried, and
 // shrinking a crash costs at most one more crash.
 fn find_minimal_form(
   rules: [Rule],
@@ -129,17 +129,17 @@ fn find_minimal_form(
 ) -> Request {
   proved require outcomes.has(request)
   claim adds_answers(rules, old outcomes, outcomes)
-  claim result == request or is_reduction(result, request)
+  claim result == request or is_smaller_form(result, request)
   claim outcomes.get(result) == outcomes.get(request)
-  claim has_every_reduction(outcomes, result) and not has_alike_reduction(outcomes, result)
+  claim has_every_smaller_form(outcomes, result) and not has_alike_smaller_form(outcomes, result)
   claim is_settled(rules, outcomes, request)
   claim every part, _ in outcomes {
     (old outcomes).has(part) or is_settled(rules, outcomes, part)
   }
 
-  minimal = try_until_alike(rules, request, request.reductions(), edit outcomes, compile)
+  minimal = try_until_alike(rules, request, request.smaller_forms(), edit outcomes, compile)
   prove every part, _ in outcomes {
-    (old outcomes).has(part) or has_every_reduction(outcomes, part)
+    (old outcomes).has(part) or has_every_smaller_form(outcomes, part)
   }
 
   minimal
@@ -169,7 +169,7 @@ fn settle_disagreement(
 
   // If a line has no example, each of its thousands of requests has to be shrunk. They tend to
   // shrink alike, so trying the shapes that earlier ones ended in saves dozens of tries for each.
-  guesses = request.reductions().filter(part => shapes.has(shape_of(part)))
+  guesses = request.smaller_forms().filter(part => shapes.has(shape_of(part)))
   start = try_until_alike(rules, request, guesses, edit outcomes, compile)
   prove every part: Request {
     if disagrees(outcomes, part) { (old outcomes).has(part) or part == start }
@@ -204,7 +204,7 @@ fn find_example_for_each_line(
   for at, request in ascending {
     invariant adds_answers(rules, old outcomes, outcomes)
 
-    // An example stays minimal whatever is tried later, since its reductions all have outcomes.
+    // An example stays minimal whatever is tried later, since its smaller forms all have outcomes.
     invariant are_examples(rules, outcomes, examples)
     invariant every other: Request {
       if disagrees(outcomes, other) {

@@ -2,10 +2,10 @@
 part proofs/summary
 
 import ./bytecode { Fault }
-import ./cross_check { Outcome, Outcomes, has_alike_reduction, has_failed, is_minimal }
+import ./cross_check { Outcome, Outcomes, has_alike_smaller_form, has_failed, is_minimal }
 import ./order { comes_before, size_and_text_of, sorted_by_size_and_text }
 import ./policy { Decision, Rule }
-import ./request { Request, is_reduction }
+import ./request { Request, is_smaller_form }
 
 // What an entry's requests have in common: the rules' decision, or the example that they reduce to.
 pub type Cause = disagreed(Decision) | crashed(Request) | bad_bytecode(Fault, Request)
@@ -21,19 +21,19 @@ pub spec fn Cause.outcome(self) -> Outcome {
   }
 }
 
-// The smallest of the request and those of its reductions that have the same outcome.
+// The smallest of the request and those of its smaller forms that have the same outcome.
 fn smallest_alike(outcomes: Outcomes, request: Request) -> Request {
-  claim result == request or is_reduction(result, request)
+  claim result == request or is_smaller_form(result, request)
   claim outcomes.get(result) == outcomes.get(request)
-  claim not has_alike_reduction(outcomes, result)
+  claim not has_alike_smaller_form(outcomes, result)
   claim every part: Request {
-    if is_reduction(part, request) and outcomes.get(part) == outcomes.get(request) {
+    if is_smaller_form(part, request) and outcomes.get(part) == outcomes.get(request) {
       not comes_before(part, result)
     }
   }
 
   outcome = outcomes.get(request)
-  alike = request.reductions().filter(part => outcomes.get(part) == outcome)
+  alike = request.smaller_forms().filter(part => outcomes.get(part) == outcome)
   alike.min_by(part => size_and_text_of(part)) else request
 }
 
@@ -55,12 +55,12 @@ fn cause_of(rules: [Rule], outcomes: Outcomes, request: Request) -> Cause? {
 }
 
 fn example_among(outcomes: Outcomes, requests: [Request]) -> Request? {
-  claim (result is none) == every request in requests { has_alike_reduction(outcomes, request) }
+  claim (result is none) == every request in requests { has_alike_smaller_form(outcomes, request) }
   claim if result is some(example) {
     requests.has(example)
-      and not has_alike_reduction(outcomes, example)
+      and not has_alike_smaller_form(outcomes, example)
       and every request in requests {
-        has_alike_reduction(outcomes, request) or not comes_before(request, example)
+        has_alike_smaller_form(outcomes, request) or not comes_before(request, example)
       }
   }
 
@@ -72,7 +72,8 @@ fn entry_for(outcomes: Outcomes, cause: Cause, requests: [Request]) -> Entry {
 }
 
 // The entry counts just the requests that have its cause. Its example is the smallest of those that
-// has no reduction like it, and for a crash or bad bytecode, it's the one that they all reduce to.
+// has no smaller form like it, and for a crash or bad bytecode, it's the one that they all reduce
+// to.
 pub spec fn is_right(rules: [Rule], outcomes: Outcomes, entry: Entry) -> Bool {
   opaque
   entry.count > 0
@@ -81,11 +82,11 @@ pub spec fn is_right(rules: [Rule], outcomes: Outcomes, entry: Entry) -> Bool {
     and (if entry.example is some(example) {
       cause_of(rules, outcomes, example) == entry.cause
         and outcomes.get(example) == entry.cause.outcome()
-        and not has_alike_reduction(outcomes, example)
+        and not has_alike_smaller_form(outcomes, example)
     })
     and (every request, _ in outcomes {
       if cause_of(rules, outcomes, request) == entry.cause
-          and not has_alike_reduction(outcomes, request) {
+          and not has_alike_smaller_form(outcomes, request) {
         entry.example is some(example) and not comes_before(request, example)
       }
     })
@@ -117,10 +118,10 @@ fn Cause.place(self) -> (Section, Int, Request) {
 pub fn entries(rules: [Rule], outcomes: Outcomes) -> List<Entry> {
   claim every entry in result { is_right(rules, outcomes, entry) }
 
-  // After shrinking, no example passes for minimal because a reduction was left out.
+  // After shrinking, no example passes for minimal because a smaller form was left out.
   claim if cross_check.is_shrunk(rules, outcomes) {
     every entry in result {
-      if entry.example is some(example) { cross_check.has_every_reduction(outcomes, example) }
+      if entry.example is some(example) { cross_check.has_every_smaller_form(outcomes, example) }
     }
   } by {
     examples_are_shrunk(rules, outcomes, result)

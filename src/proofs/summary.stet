@@ -42,7 +42,9 @@ proof fn group_makes_its_entry(
 
   if cause is :crashed(example) | :bad_bytecode(_, example) {
     prove cause_of(rules, outcomes, example) == cause
-    prove every request in requests { request == example or has_alike_reduction(outcomes, request) }
+    prove every request in requests {
+      request == example or has_alike_smaller_form(outcomes, request)
+    }
   }
 }
 
@@ -50,6 +52,6 @@ proof fn examples_are_shrunk(rules: [Rule], outcomes: Outcomes, found: [Entry]) 
   require cross_check.is_shrunk(rules, outcomes),
     every entry in found { is_right(rules, outcomes, entry) }
   claim every entry in found {
-    if entry.example is some(example) { cross_check.has_every_reduction(outcomes, example) }
+    if entry.example is some(example) { cross_check.has_every_smaller_form(outcomes, example) }
   }
 }
