@@ -1,4 +1,4 @@
-// A slow, plain summary, written from the rules in NOTES.md, and a small policy to try it on.
+// A slow, plain summary, written from README.md and NOTES.md, and a small policy to try it on.
 import ./cross_check { Outcome, Outcomes }
 import ./policy { Decision, Rule }
 import ./request { Request, Verdict }
