@@ -59,4 +59,5 @@ None.
 ### The time limit
 - A run doesn't give up on a compiler that keeps hanging, and each rebuilt one has the same `--timeout`.
 - Importing the compiler always gets a minute.
+- Time suspended by Ctrl-Z doesn't count, but time frozen by SIGSTOP does.
 - An instruction that's made of the compiler's own subclasses of tuple, str or int can run its code as it's read. So reading one has a limit of its own, which is `--timeout` too.

@@ -72,7 +72,7 @@ A rule is `allow` or `deny`, and then any of three conditions, which must all ho
 | `path /docs/` | Its path begins with this text. |
 | `hours 9-17` | Its hour is from 9 to 16. The range `22-6` runs past midnight, and `18-24` runs until it. |
 
-There are no wildcards, and a few [characters need care](#odd-characters-in-a-policy).
+A path has to begin with `/`. A role or a path can't contain whitespace or begin with `#`. There are no wildcards, and a few [characters need care](#odd-characters-in-a-policy).
 
 ## Summaries
 `--summary` shows how many different things are wrong. It prints an entry for each fault, with a count and an example:
