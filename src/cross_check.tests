@@ -1,7 +1,7 @@
 import ./fake_compiler { Planted, Small, allowing, answer_giving, denying, outcomes_of }
 import ./parser
 import ./summary
-import ./summary_model { minimal_among, reduces_to, requests_with }
+import ./summary_model { minimal_among, shrinks_to, requests_with }
 
 const full = Request { role: "a", path: "/b", hour: 20 }
 
@@ -194,7 +194,7 @@ test "many crashes with one cause take one more crash to shrink" {
   })
 
   expect asked.filter(request => is_after(request, 22)) == [Request { hour: 23 }]
-  expect asked.all(request => reduces_to(requests[0], request))
+  expect asked.all(request => shrinks_to(requests[0], request))
   expect summary.entries([], outcomes).map(entry => entry.count) == [51]
 }
 

@@ -21,7 +21,7 @@ pub fn answer_giving(outcome: Outcome, rules: [Rule], request: Request) -> Answe
   }
 }
 
-// Few values, so that requests often tie or reduce to each other.
+// Few values, so that requests often tie or shrink to each other.
 pub type Name = first | second | empty
 pub type EarlyHour = Hour where it <= 2
 pub data Small { role: Name?, path: Name?, hour: EarlyHour? }

@@ -218,7 +218,7 @@ fn find_example_for_each_line(
   }
 }
 
-// Shrinks each crash and each request with bad bytecode, unless it reduces to another like it.
+// Shrinks each crash and each request with bad bytecode, unless it shrinks to another like it.
 fn settle_crashes_and_bad_bytecode(
   rules: [Rule],
   edit outcomes: Outcomes,

@@ -7,10 +7,10 @@ import ./order { comes_before, size_and_text_of, sorted_by_size_and_text }
 import ./policy { Decision, Rule }
 import ./request { Request, is_smaller_form }
 
-// What an entry's requests have in common: the rules' decision, or the example that they reduce to.
+// What an entry's requests have in common: the rules' decision, or the example that they shrink to.
 pub type Cause = disagreed(Decision) | crashed(Request) | bad_bytecode(Fault, Request)
 
-// There's no example if each of the requests reduces to a disagreement in another entry.
+// There's no example if each of the requests shrinks to a disagreement in another entry.
 pub data Entry { cause: Cause, count: Int, example: Request? }
 
 pub spec fn Cause.outcome(self) -> Outcome {
@@ -72,8 +72,7 @@ fn entry_for(outcomes: Outcomes, cause: Cause, requests: [Request]) -> Entry {
 }
 
 // The entry counts just the requests that have its cause. Its example is the smallest of those that
-// has no smaller form like it, and for a crash or bad bytecode, it's the one that they all reduce
-// to.
+// has no smaller form like it. For a crash or bad bytecode, it's the one that they all shrink to.
 pub spec fn is_right(rules: [Rule], outcomes: Outcomes, entry: Entry) -> Bool {
   opaque
   entry.count > 0

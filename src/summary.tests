@@ -38,7 +38,7 @@ test "an example is the smallest request that's minimal, which may not be the sm
   expect found[0] == Entry { cause: decided(:deny, 1), count: 2, example: minimal }
 }
 
-test "a crash that reduces to two examples is counted under the smaller" {
+test "a crash that shrinks to two examples is counted under the smaller" {
   found = entries_of("", [
     (Request { role: "a", hour: 3 }, :crashed),
     (Request { hour: 2 }, :crashed),

@@ -7,7 +7,7 @@ import ./summary { Cause, Entry }
 pub const small_policy =
   "allow role a hours 1-2\ndeny path /q\nallow path /p hours 0-2\ndeny role b"
 
-pub fn reduces_to(whole: Request, part: Request) -> Bool {
+pub fn shrinks_to(whole: Request, part: Request) -> Bool {
   part != whole
     and [none, whole.role].has(part.role)
     and [none, whole.path].has(part.path)
@@ -32,7 +32,7 @@ pub fn requests_with(outcomes: Outcomes, outcome: Outcome) -> List<Request> {
 }
 
 pub fn minimal_among(requests: [Request]) -> List<Request> {
-  requests.filter(whole => not requests.any(part => reduces_to(whole, part)))
+  requests.filter(whole => not requests.any(part => shrinks_to(whole, part)))
 }
 
 fn disagreement_entries(rules: [Rule], outcomes: Outcomes) -> List<Entry> {
@@ -62,7 +62,7 @@ fn disagreement_entries(rules: [Rule], outcomes: Outcomes) -> List<Entry> {
 fn count_under(example: Request, alike: [Request]) -> Int {
   examples = minimal_among(alike)
   alike.count(whole => {
-    examples.first_where(part => part == whole or reduces_to(whole, part)) == example
+    examples.first_where(part => part == whole or shrinks_to(whole, part)) == example
   })
 }
 
