@@ -36,7 +36,8 @@ fn has_verdict(outcome: Outcome) -> Bool { outcome is :agreed | :disagreed }
 // A line for each request that crashed or got bad bytecode, with the smallest first.
 fn crash_and_bad_bytecode_lines(outcomes: Outcomes) -> Text {
   var text = ""
-  for entry in outcomes.entry_list().sorted_by(entry => size_of(entry.key)) {
+  undecided = outcomes.filter((_, outcome) => not has_verdict(outcome))
+  for entry in undecided.entry_list().sorted_by(entry => size_of(entry.key)) {
     match entry.value {
       :crashed => text.add("crash: {describe(entry.key)}\n")
       :bad_bytecode(fault) => text.add("bad bytecode: {describe(entry.key)}: {explain(fault)}\n")
